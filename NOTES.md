@@ -1,0 +1,13 @@
+# Open questions about the spec
+- **What is a wanted key before anything has been reported about it?** It can't be missing, since nobody has said that it's absent. So there is a fifth status, `unknown`, which counts as outstanding.
+- **Does a key that is neither wanted nor seen have a status?** No. There's no end to such keys, so they are in no list and no count. A surplus key leaves the map when it's removed, and doesn't become settled.
+- **Is "being worked on" a status?** No, since a status has to match a comparison of the two sides. It's a separate mark, and a marked key stays in its status list.
+- **Is work outdated if the wanted value changed and then changed back?** No. Values are compared, and not versions, since both sides then really do agree.
+
+# Rules that must always hold
+1. Each key that is wanted or seen is in exactly one status list, the one that a fresh comparison of its two sides gives.
+2. Counts are exact.
+3. A key is judged absent only by an explicit report, or by a complete listing that covers it.
+4. Finishing work for an outdated wanted value never marks the key settled.
+5. The next keys are the outstanding ones that nobody is working on. None is skipped, and no key is given to two workers at once.
+6. A call that is refused changes nothing.

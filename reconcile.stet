@@ -4,11 +4,14 @@
 pub module
 
 import ./comparison
+import ./key_range
 import ./sides { Sides }
 import ./status_lists { StatusLists }
 
 pub type Observed<V> = comparison.Observed<V>
 pub type Status = comparison.Status
+pub type Bound<K> = key_range.Bound<K>
+pub type KeyRange<K: Key + Ordered + Copy + Owned> = key_range.KeyRange<K>
 
 pub type WantedMap<K: Key + Ordered + Copy + Owned, V: Equal + Copy + Owned> {
   sides: Sides<K, V>,
@@ -55,6 +58,9 @@ pub fn WantedMap.report_absent(edit self, key: K) { @set_observed(key, :absent) 
 
 // Withdraws what was reported about a key, such as after a write that may or may not have happened.
 pub fn WantedMap.forget(edit self, key: K) { @set_observed(key, :unknown) }
+
+// Returns the range of the texts that start with a prefix, such as the paths inside a folder.
+pub fn with_prefix(prefix: Str) -> KeyRange<Text> { key_range.with_prefix(prefix) }
 
 fn WantedMap.set_wanted(edit self, key: K, take wanted: V?) {
   change = @sides.set_wanted(key, wanted)

@@ -18,6 +18,13 @@ pub type WantedMap<K: Key + Ordered + Copy + Owned, V: Equal + Copy + Owned> {
   lists: StatusLists<K>,
 }
 
+// A listing had a key that is outside the range it was given for.
+pub data OutsideRange<K> { key: K }
+
+OutsideRange<K> is Shown {
+  fn text(self) -> Text { "the listing has a key that is outside its range" }
+}
+
 // Returns a map in which nothing is wanted and nothing is known.
 pub fn WantedMap.new() -> WantedMap<K, V> {
   WantedMap { sides: Sides.new(), lists: StatusLists.new() }
@@ -58,6 +65,26 @@ pub fn WantedMap.report_absent(edit self, key: K) { @set_observed(key, :absent) 
 
 // Withdraws what was reported about a key, such as after a write that may or may not have happened.
 pub fn WantedMap.forget(edit self, key: K) { @set_observed(key, :unknown) }
+
+// Reports all that exists in a range. Every other key in the range is absent, including any that
+// is only wanted later. It takes time for the keys in the range, and not for the whole map.
+pub fn WantedMap.report_listing(edit self, range: KeyRange<K>, listing: Map<K, V>)
+    fails OutsideRange<K> {
+  // A stray key suggests that the range is wrong, and then keys would wrongly be judged absent.
+  for key, _ in listing {
+    if not range.has(key) { fail OutsideRange { key } }
+  }
+
+  @sides.set_covered(range, true)
+  for key in @sides.keys_with_rows(range, key => not listing.has(key)) { @report_absent(key) }
+  for key, value in listing { @report(key, value) }
+}
+
+// Withdraws all that was reported about a range, such as when a device has been out of reach.
+pub fn WantedMap.forget_range(edit self, range: KeyRange<K>) {
+  @sides.set_covered(range, false)
+  for key in @sides.keys_with_rows(range, _ => true) { @forget(key) }
+}
 
 // Returns the range of the texts that start with a prefix, such as the paths inside a folder.
 pub fn with_prefix(prefix: Str) -> KeyRange<Text> { key_range.with_prefix(prefix) }

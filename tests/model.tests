@@ -1,7 +1,7 @@
 // Compares the map with a model that is written from the spec. The model keeps both sides of every
 // possible key, and compares them afresh for each question.
 
-import reconcile { Observed, Status, WantedMap }
+import reconcile { Bound, KeyRange, Observed, OutsideRange, Status, WantedMap }
 
 // With so few keys and values, steps often meet.
 const key_count = 6
@@ -15,6 +15,38 @@ type Step =
   | report(SmallKey, Value)
   | report_absent(SmallKey)
   | forget(SmallKey)
+  | list(Span, List<(SmallKey, Value)>)
+  | list_with_strays(Span, List<(SmallKey, Value)>)
+  | forget_range(Span)
+
+type End = open | at(SmallKey) | short_of(SmallKey)
+type Span { low: End, high: End }
+
+fn End.bound(self) -> Bound<Int> {
+  match self {
+    :open => :unbounded
+    :at(key) => :included(key)
+    :short_of(key) => :excluded(key)
+  }
+}
+
+fn Span.range(self) -> KeyRange<Int> { KeyRange { low: @low.bound(), high: @high.bound() } }
+
+fn Span.has(self, key: Int) -> Bool {
+  first: Int = match @low {
+    :open => 0
+    :at(end) => end
+    :short_of(end) => end + 1
+  }
+
+  last: Int = match @high {
+    :open => key_count
+    :at(end) => end
+    :short_of(end) => end - 1
+  }
+
+  first <= key <= last
+}
 
 type Slot { wanted: Value? = none, is_known: Bool = false, actual: Value? = none }
 
@@ -69,6 +101,28 @@ fn Pair.apply(edit self, step: Step) {
       @map.forget(key)
       @slots[key].forget()
     }
+    :list(span, found) => @list(span, found.filter(((key, _)) => span.has(key)))
+    :list_with_strays(span, found) => @list(span, found)
+    :forget_range(span) => {
+      @map.forget_range(span.range())
+      for key in 0..key_count {
+        if span.has(key) { @slots[key].forget() }
+      }
+    }
+  }
+}
+
+fn Pair.list(edit self, span: Span, found: [(SmallKey, Value)]) {
+  var listing = Map<Int, Value>()
+  for (key, value) in found { listing[key] = value }
+  if listing.any((key, _) => not span.has(key)) {
+    expect @map.report_listing(span.range(), listing) fails OutsideRange { .. }
+    return
+  }
+
+  @map.report_listing(span.range(), listing)
+  for key in 0..key_count {
+    if span.has(key) { @slots[key].see(listing.get(key)) }
   }
 }
 

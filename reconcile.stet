@@ -3,9 +3,11 @@
 
 pub module
 
-import ./comparison
+import sorted { SortedMap }
+import ./comparison { is_outstanding }
+import ./key_list { KeyList }
 import ./key_range
-import ./sides { Sides }
+import ./sides { Sides, Transition }
 import ./status_lists { StatusLists }
 
 pub type Observed<V> = comparison.Observed<V>
@@ -16,6 +18,30 @@ pub type KeyRange<K: Key + Ordered + Copy + Owned> = key_range.KeyRange<K>
 pub type WantedMap<K: Key + Ordered + Copy + Owned, V: Equal + Copy + Owned> {
   sides: Sides<K, V>,
   lists: StatusLists<K>,
+  ready: KeyList<K>,  // The outstanding keys that nobody is working on.
+  started: SortedMap<K, Work<K, V>>,
+  next_work_id: Int,
+}
+
+// One attempt to settle a key. Give it back only to the map that it came from.
+pub type Work<K: Key + Ordered + Copy + Owned, V: Equal + Copy + Owned> {
+  pub readonly key: K,
+  // What to write, as of the start. None means that the key is to be removed.
+  pub readonly wanted: V?,
+  pub readonly status: Status,  // The key's status at the start.
+  id: Int,
+}
+
+pub type WorkRefusal = nothing_to_do | already_started | already_ended
+
+WorkRefusal is Shown {
+  fn text(self) -> Text {
+    match self {
+      :nothing_to_do => "the key isn't outstanding"
+      :already_started => "the key is already being worked on"
+      :already_ended => "the work has already been finished or released"
+    }
+  }
 }
 
 // A listing had a key that is outside the range it was given for.
@@ -27,7 +53,13 @@ OutsideRange<K> is Shown {
 
 // Returns a map in which nothing is wanted and nothing is known.
 pub fn WantedMap.new() -> WantedMap<K, V> {
-  WantedMap { sides: Sides.new(), lists: StatusLists.new() }
+  WantedMap {
+    sides: Sides.new(),
+    lists: StatusLists.new(),
+    ready: KeyList.new(),
+    started: SortedMap.new(),
+    next_work_id: 0,
+  }
 }
 
 pub fn WantedMap.wanted(self, key: K) -> V? { @sides.wanted(key) }
@@ -50,6 +82,25 @@ pub fn WantedMap.keys(
 ) -> List<K> {
   @lists.list(status).page(limit, after)
 }
+
+// Returns the outstanding keys that nobody is working on, in ascending order, up to the limit. Pass
+// the last key that you tried as `after`, so that one which keeps failing doesn't hold up the rest.
+pub fn WantedMap.next(self, limit: Size, after: K? = none) -> List<K> { @ready.page(limit, after) }
+
+// Returns how many keys `next` has to give, in constant time.
+pub fn WantedMap.ready_count(self) -> Size { @ready.size() }
+
+// Returns how many keys are being worked on, in constant time.
+pub fn WantedMap.work_count(self) -> Size { @started.size }
+
+// Whether no key is outstanding, and no work is in progress that could still change one.
+pub fn WantedMap.is_done(self) -> Bool { @ready_count() == 0 and @work_count() == 0 }
+
+// Returns the work that is in progress on a key, so that it can be released if its worker is lost.
+pub fn WantedMap.work_on(self, key: K) -> Work<K, V>? { @started.get(key) }
+
+// Returns all the work that is in progress, in ascending order of key.
+pub fn WantedMap.all_work(self) -> List<Work<K, V>> { @started.values() }
 
 // Sets the value that a key should have.
 pub fn WantedMap.want(edit self, key: K, take value: V) { @set_wanted(key, value) }
@@ -86,15 +137,47 @@ pub fn WantedMap.forget_range(edit self, range: KeyRange<K>) {
   for key in @sides.keys_with_rows(range, _ => true) { @forget(key) }
 }
 
+// Marks an outstanding key as being worked on. It keeps its status, but `next` leaves it out until
+// the work is finished or released.
+pub fn WantedMap.start(edit self, key: K) -> Work<K, V> fails WorkRefusal {
+  if @started.has(key) { fail :already_started }
+  status = @status(key) else fail :nothing_to_do
+  if status is :settled { fail :nothing_to_do }
+
+  work = Work { key, wanted: @wanted(key), status, id: @next_work_id }
+  @next_work_id += 1
+  _ = @started.put(key, work)
+  @ready.remove(key)
+  work
+}
+
+// Reports that the work succeeded, so that the key is now as `work.wanted` says. If something else
+// is wanted by now, the key is outstanding again.
+pub fn WantedMap.finish(edit self, work: Work<K, V>) fails WorkRefusal {
+  @release(work)
+  if work.wanted is some(value) { @report(work.key, value) } else { @report_absent(work.key) }
+}
+
+// Ends the work without reporting anything about its key.
+pub fn WantedMap.release(edit self, work: Work<K, V>) fails WorkRefusal {
+  if @started.get(work.key)?.id != work.id { fail :already_ended }
+  _ = @started.remove(work.key)
+  if is_outstanding(@status(work.key)) { @ready.add(work.key) }
+}
+
 // Returns the range of the texts that start with a prefix, such as the paths inside a folder.
 pub fn with_prefix(prefix: Str) -> KeyRange<Text> { key_range.with_prefix(prefix) }
 
 fn WantedMap.set_wanted(edit self, key: K, take wanted: V?) {
-  change = @sides.set_wanted(key, wanted)
-  @lists.move(key, change.was, change.now)
+  @relist(key, @sides.set_wanted(key, wanted))
 }
 
 fn WantedMap.set_observed(edit self, key: K, take observed: Observed<V>) {
-  change = @sides.set_observed(key, observed)
+  @relist(key, @sides.set_observed(key, observed))
+}
+
+fn WantedMap.relist(edit self, key: K, change: Transition) {
   @lists.move(key, change.was, change.now)
+  if is_outstanding(change.was) == is_outstanding(change.now) or @started.has(key) { return }
+  if is_outstanding(change.now) { @ready.add(key) } else { @ready.remove(key) }
 }

@@ -1,7 +1,7 @@
 // Compares the map with a model that is written from the spec. The model keeps both sides of every
 // possible key, and compares them afresh for each question.
 
-import reconcile { Bound, KeyRange, Observed, OutsideRange, Status, WantedMap }
+import reconcile { Bound, KeyRange, Observed, OutsideRange, Status, WantedMap, Work }
 
 // With so few keys and values, steps often meet.
 const key_count = 6
@@ -18,6 +18,13 @@ type Step =
   | list(Span, List<(SmallKey, Value)>)
   | list_with_strays(Span, List<(SmallKey, Value)>)
   | forget_range(Span)
+  | start(SmallKey)
+  | start_next
+  | finish(Pick)
+  | release(Pick)
+
+// Chooses among all the attempts so far, counting back from the latest. It may have ended.
+type Pick = u8
 
 type End = open | at(SmallKey) | short_of(SmallKey)
 type Span { low: End, high: End }
@@ -48,7 +55,12 @@ fn Span.has(self, key: Int) -> Bool {
   first <= key <= last
 }
 
-type Slot { wanted: Value? = none, is_known: Bool = false, actual: Value? = none }
+type Slot {
+  wanted: Value? = none,
+  is_known: Bool = false,
+  actual: Value? = none,
+  attempt: Int? = none,
+}
 
 fn Slot.status(self) -> Status? {
   if @wanted is none {
@@ -59,6 +71,8 @@ fn Slot.status(self) -> Status? {
   if @actual is none { return :missing }
   if @actual == @wanted { :settled } else { :different }
 }
+
+fn Slot.is_outstanding(self) -> Bool { @status() is not none and @status() != :settled }
 
 fn Slot.observed(self) -> Observed<Value> {
   if @actual is some(value) { :present(value) } else if @is_known { :absent } else { :unknown }
@@ -74,9 +88,12 @@ fn Slot.forget(edit self) {
   @actual = none
 }
 
+type Attempt { key: Int, target: Value?, work: Work<Int, Value> }
+
 type Pair {
   map: WantedMap<Int, Value> = WantedMap.new(),
   slots: List<Slot> = List.filled(key_count, Slot {}),
+  attempts: List<Attempt> = [],
 }
 
 fn Pair.apply(edit self, step: Step) {
@@ -109,6 +126,44 @@ fn Pair.apply(edit self, step: Step) {
         if span.has(key) { @slots[key].forget() }
       }
     }
+    :start(key) => @start(key)
+    :start_next => for key in @map.next(1) { @start(key) }
+    :finish(pick) => @end(pick, has_succeeded: true)
+    :release(pick) => @end(pick, has_succeeded: false)
+  }
+}
+
+fn Pair.start(edit self, key: Int) {
+  edit slot = @slots[key]
+  if slot.attempt is not none {
+    expect @map.start(key) fails :already_started
+  } else if not slot.is_outstanding() {
+    expect @map.start(key) fails :nothing_to_do
+  } else {
+    work = @map.start(key)
+    expect work.key == key and work.wanted == slot.wanted and slot.status() == work.status
+    slot.attempt = @attempts.size
+    @attempts.push(Attempt { key, target: slot.wanted, work })
+  }
+}
+
+fn Pair.end(edit self, pick: Pick, has_succeeded: Bool) {
+  if @attempts.is_empty() { return }
+  number = @attempts.size - 1 - Int(pick) % @attempts.size
+  attempt = @attempts[number]
+  edit slot = @slots[attempt.key]
+  if slot.attempt != number {
+    expect @map.finish(attempt.work) fails :already_ended
+    expect @map.release(attempt.work) fails :already_ended
+    return
+  }
+
+  slot.attempt = none
+  if has_succeeded {
+    @map.finish(attempt.work)
+    slot.see(attempt.target)
+  } else {
+    @map.release(attempt.work)
   }
 }
 
@@ -135,6 +190,7 @@ fn Pair.expect_agreement(self, limit: Size, after: Int) {
     expect @map.wanted(key) == slot.wanted
     expect @map.observed(key) == slot.observed()
     expect @map.status(key) == slot.status()
+    expect (@map.work_on(key) is none) == (slot.attempt is none)
   }
 
   for status in Status.all {
@@ -143,6 +199,16 @@ fn Pair.expect_agreement(self, limit: Size, after: Int) {
     expect @map.keys(status) == keys
     expect @map.keys(status, limit, after) == keys.filter(key => key > after).first_items(limit)
   }
+
+  ready = @keys_where(slot => slot.is_outstanding() and slot.attempt is none)
+  expect @map.ready_count() == ready.size
+  expect @map.next(key_count) == ready
+  expect @map.next(limit, after) == ready.filter(key => key > after).first_items(limit)
+
+  started = @keys_where(slot => slot.attempt is not none)
+  expect @map.work_count() == started.size
+  expect @map.all_work().map(work => work.key) == started
+  expect @map.is_done() == (ready.is_empty() and started.is_empty())
 }
 
 test "the map agrees with a fresh comparison after every step" (

@@ -3,23 +3,76 @@
 import sorted { SortedMap }
 
 pub type KeyList<K: Key + Ordered + Copy + Owned> { keys: SortedMap<K, ()> }
+  claim @keys.is_valid()
 
-pub fn KeyList.new() -> KeyList<K> { KeyList { keys: SortedMap.new() } }
+pub fn KeyList.new() -> KeyList<K> {
+  claim every key: K { not result.has(key) }
 
-pub fn KeyList.size(self) -> Size { @keys.size }
+  KeyList { keys: SortedMap.new() }
+}
 
-pub fn KeyList.add(edit self, key: K) { _ = @keys.put(key, ()) }
+pub spec fn KeyList.has(self, key: K) -> Bool { @keys.value_of(key) is not none }
 
-pub fn KeyList.remove(edit self, key: K) { _ = @keys.remove(key) }
+pub fn KeyList.size(self) -> Size {
+  claim (result == 0) == every key: K { not @has(key) }
+
+  prove if @keys.size > 0 { @has(@keys.entries()[0].key) }
+  @keys.size
+}
+
+pub fn KeyList.add(edit self, key: K) {
+  claim every other: K { @has(other) == (other == key or (old self).has(other)) }
+
+  _ = @keys.put(key, ())
+}
+
+pub fn KeyList.remove(edit self, key: K) {
+  claim every other: K { @has(other) == (other != key and (old self).has(other)) }
+
+  _ = @keys.remove(key)
+}
 
 // Returns the least keys that are greater than `after`, up to the limit, in ascending order.
 pub fn KeyList.page(self, limit: Size, after: K?) -> List<K> {
+  claim is_page(result, limit, after)
+  claim every key in result { @has(key) }
+  claim every key: K {
+    if @has(key) and spans(result, limit, after, key) { result.has(key) }
+  }
+
+  claim if after is none { result.size == min(limit, @size()) }
+
   entries = if after is some(key) { @keys.iter().greater_than(key) } else { @keys.iter() }
+  spec all = entries.entries()
+  proof entries.is_ascending_when_valid()
   var page = List<K>()
   for entry in entries {
+    invariant page.size <= limit and page.size <= all.size
+    invariant identical(_rest.remaining(), all[page.size..])
+    invariant every at in 0..page.size { page[at] == all[at].key }
+
     if page.size == limit { break }
     page.push(entry.key)
   }
 
   page
+}
+
+// Whether these keys are within the limit, in ascending order, and greater than `after`.
+pub spec fn is_page<K: Key + Ordered>(keys: [K], limit: Int, after: K?) -> Bool {
+  keys.size <= limit
+    and (every j in 0..keys.size {
+      every i in 0..j { keys[i] < keys[j] }
+    })
+    and if after is some(start) {
+      every key in keys { start < key }
+    } else {
+      true
+    }
+}
+
+// Whether a key lies in the stretch that a page speaks for. A page that isn't full runs to the end.
+pub spec fn spans<K: Key + Ordered>(page: [K], limit: Int, after: K?, key: K) -> Bool {
+  (if after is some(start) { start < key } else { true })
+    and (page.size < limit or (page.size > 0 and key <= page[page.size - 1]))
 }

@@ -13,6 +13,12 @@ pub type Status =
 
 // Returns none for a key that is neither wanted nor present.
 pub fn compare<V: Equal>(wanted: V?, observed: Observed<V>) -> Status? {
+  claim (result == :unknown) == (wanted is not none and observed is :unknown)
+  claim (result == :missing) == (wanted is not none and observed is :absent)
+  claim (result == :surplus) == (wanted is none and observed is :present(_))
+  claim (result == :different) == (wanted is some(a) and observed is :present(b) and a != b)
+  claim (result == :settled) == (wanted is some(a) and observed is :present(b) and a == b)
+
   value = wanted else return if observed is :present(_) { :surplus } else { none }
   match observed {
     :unknown => :unknown
@@ -22,4 +28,9 @@ pub fn compare<V: Equal>(wanted: V?, observed: Observed<V>) -> Status? {
 }
 
 // Whether a key with this status still needs something done.
-pub fn is_outstanding(status: Status?) -> Bool { status is some(known) and known is not :settled }
+pub fn is_outstanding(status: Status?) -> Bool {
+  claim result
+    == (status == :unknown or status == :missing or status == :surplus or status == :different)
+
+  status is some(known) and known is not :settled
+}

@@ -4,8 +4,8 @@
 pub module
 
 import sorted { SortedMap }
-import ./comparison { is_outstanding }
-import ./key_list { KeyList }
+import ./comparison { compare, is_outstanding }
+import ./key_list { KeyList, is_page, spans }
 import ./key_range
 import ./sides { Sides, Transition }
 import ./status_lists { StatusLists }
@@ -22,6 +22,27 @@ pub type WantedMap<K: Key + Ordered + Copy + Owned, V: Equal + Copy + Owned> {
   started: SortedMap<K, Work<K, V>>,
   next_work_id: Int,
 }
+  // Each key is in the one list that a fresh comparison gives.
+  claim every key: K { @lists.is_listed_as(key, @sides.status(key)) }
+  claim @started.is_valid()
+  claim every key: K {
+    @ready.has(key) == (is_outstanding(@sides.status(key)) and @started.value_of(key) is none)
+  }
+  claim every key: K {
+    if @started.value_of(key) is some(work) { work.key == key and work.id < @next_work_id }
+  }
+
+  // Each side, and the work in progress, is changed only by the calls that are meant to.
+  claim every pub method except [want, unwant] { @wants_the_same_as(old self) }
+  claim every pub method except [
+    report,
+    report_absent,
+    report_listing,
+    forget,
+    forget_range,
+    finish,
+  ] { @observes_the_same_as(old self) }
+  claim every pub method except [start, finish, release] { @has_the_same_work_as(old self) }
 
 // One attempt to settle a key. Give it back only to the map that it came from.
 pub type Work<K: Key + Ordered + Copy + Owned, V: Equal + Copy + Owned> {
@@ -53,6 +74,10 @@ OutsideRange<K> is Shown {
 
 // Returns a map in which nothing is wanted and nothing is known.
 pub fn WantedMap.new() -> WantedMap<K, V> {
+  claim every key: K {
+    result.wanted(key) is none and result.observed(key) is :unknown and result.work_on(key) is none
+  }
+
   WantedMap {
     sides: Sides.new(),
     lists: StatusLists.new(),
@@ -67,7 +92,11 @@ pub fn WantedMap.wanted(self, key: K) -> V? { @sides.wanted(key) }
 pub fn WantedMap.observed(self, key: K) -> Observed<V> { @sides.observed(key) }
 
 // Returns none for a key that is neither wanted nor present.
-pub fn WantedMap.status(self, key: K) -> Status? { @sides.status(key) }
+pub fn WantedMap.status(self, key: K) -> Status? {
+  claim result == compare(@wanted(key), @observed(key))
+
+  @sides.status(key)
+}
 
 // Returns how many keys have a status, in constant time.
 pub fn WantedMap.count(self, status: Status) -> Size { @lists.list(status).size() }
@@ -80,12 +109,30 @@ pub fn WantedMap.keys(
   limit: Size = Size.largest(),
   after: K? = none,
 ) -> List<K> {
+  claim is_page(result, limit, after)
+  claim every key in result { @status(key) == status }
+  claim every key: K {
+    if @status(key) == status and spans(result, limit, after, key) { result.has(key) }
+  }
+
+  claim if after is none { result.size == min(limit, @count(status)) }
+
   @lists.list(status).page(limit, after)
 }
 
 // Returns the outstanding keys that nobody is working on, in ascending order, up to the limit. Pass
 // the last key that you tried as `after`, so that one which keeps failing doesn't hold up the rest.
-pub fn WantedMap.next(self, limit: Size, after: K? = none) -> List<K> { @ready.page(limit, after) }
+pub fn WantedMap.next(self, limit: Size, after: K? = none) -> List<K> {
+  claim is_page(result, limit, after)
+  claim every key in result { @is_ready(key) }
+  claim every key: K {
+    if @is_ready(key) and spans(result, limit, after, key) { result.has(key) }
+  }
+
+  claim if after is none { result.size == min(limit, @ready_count()) }
+
+  @ready.page(limit, after)
+}
 
 // Returns how many keys `next` has to give, in constant time.
 pub fn WantedMap.ready_count(self) -> Size { @ready.size() }
@@ -94,52 +141,123 @@ pub fn WantedMap.ready_count(self) -> Size { @ready.size() }
 pub fn WantedMap.work_count(self) -> Size { @started.size }
 
 // Whether no key is outstanding, and no work is in progress that could still change one.
-pub fn WantedMap.is_done(self) -> Bool { @ready_count() == 0 and @work_count() == 0 }
+pub fn WantedMap.is_done(self) -> Bool {
+  claim result == every key: K { not is_outstanding(@status(key)) and @work_on(key) is none }
+
+  prove if @started.size > 0 { @work_on(@started.entries()[0].key) is not none }
+  @ready_count() == 0 and @work_count() == 0
+}
 
 // Returns the work that is in progress on a key, so that it can be released if its worker is lost.
 pub fn WantedMap.work_on(self, key: K) -> Work<K, V>? { @started.get(key) }
 
 // Returns all the work that is in progress, in ascending order of key.
-pub fn WantedMap.all_work(self) -> List<Work<K, V>> { @started.values() }
+pub fn WantedMap.all_work(self) -> List<Work<K, V>> {
+  claim result.size == @work_count()
+
+  @started.values()
+}
 
 // Sets the value that a key should have.
-pub fn WantedMap.want(edit self, key: K, take value: V) { @set_wanted(key, value) }
+pub fn WantedMap.want(edit self, key: K, take value: V) {
+  claim @has_set_wanted(old self, key, old value)
+
+  @set_wanted(key, value)
+}
 
 // Says that a key shouldn't exist, which is how every key starts.
-pub fn WantedMap.unwant(edit self, key: K) { @set_wanted(key, none) }
+pub fn WantedMap.unwant(edit self, key: K) {
+  claim @has_set_wanted(old self, key, none)
+
+  @set_wanted(key, none)
+}
 
 // Reports that a key exists, with this value.
-pub fn WantedMap.report(edit self, key: K, take value: V) { @set_observed(key, :present(value)) }
+pub fn WantedMap.report(edit self, key: K, take value: V) {
+  claim @has_set_observed(old self, key, :present(old value))
+
+  @set_observed(key, :present(value))
+}
 
 // Reports that a key doesn't exist.
-pub fn WantedMap.report_absent(edit self, key: K) { @set_observed(key, :absent) }
+pub fn WantedMap.report_absent(edit self, key: K) {
+  claim @has_set_observed(old self, key, :absent)
+
+  @set_observed(key, :absent)
+}
 
 // Withdraws what was reported about a key, such as after a write that may or may not have happened.
-pub fn WantedMap.forget(edit self, key: K) { @set_observed(key, :unknown) }
+pub fn WantedMap.forget(edit self, key: K) {
+  claim @has_set_observed(old self, key, :unknown)
+
+  @set_observed(key, :unknown)
+}
 
 // Reports all that exists in a range. Every other key in the range is absent, including any that
 // is only wanted later. It takes time for the keys in the range, and not for the whole map.
 pub fn WantedMap.report_listing(edit self, range: KeyRange<K>, listing: Map<K, V>)
     fails OutsideRange<K> {
+  claim fails == any key, _ in listing { not range.has(key) }
+  claim if fails { identical(self, old self) }
+  claim if succeeds {
+    every key: K {
+      if listing.get(key) is some(value) {
+        identical(@observed(key), :present(value))
+      } else if range.has(key) {
+        @observed(key) is :absent
+      } else {
+        identical(@observed(key), (old self).observed(key))
+      }
+    }
+  }
+
   // A stray key suggests that the range is wrong, and then keys would wrongly be judged absent.
   for key, _ in listing {
     if not range.has(key) { fail OutsideRange { key } }
   }
 
   @sides.set_covered(range, true)
-  for key in @sides.keys_with_rows(range, key => not listing.has(key)) { @report_absent(key) }
-  for key, value in listing { @report(key, value) }
+  @set_each_observed(@sides.keys_with_rows(range, key => not listing.has(key)), :absent)
+  spec before = self
+  for key, value in listing {
+    invariant @wants_the_same_as(old self) and @has_the_same_work_as(old self)
+    invariant every other: K {
+      if listing.get(other) is some(listed) and not _rest.has(other) {
+        identical(@observed(other), :present(listed))
+      } else {
+        identical(@observed(other), before.observed(other))
+      }
+    }
+
+    @report(key, value)
+  }
 }
 
 // Withdraws all that was reported about a range, such as when a device has been out of reach.
 pub fn WantedMap.forget_range(edit self, range: KeyRange<K>) {
+  claim every key: K {
+    if range.has(key) {
+      @observed(key) is :unknown
+    } else {
+      identical(@observed(key), (old self).observed(key))
+    }
+  }
+
   @sides.set_covered(range, false)
-  for key in @sides.keys_with_rows(range, _ => true) { @forget(key) }
+  @set_each_observed(@sides.keys_with_rows(range, _ => true), :unknown)
 }
 
 // Marks an outstanding key as being worked on. It keeps its status, but `next` leaves it out until
 // the work is finished or released.
 pub fn WantedMap.start(edit self, key: K) -> Work<K, V> fails WorkRefusal {
+  claim succeeds == (old self).is_ready(key)
+  claim if fails { identical(self, old self) }
+  claim if succeeds {
+    result.key == key and identical(result.wanted, @wanted(key)) and @status(key) == result.status
+  }
+
+  claim if succeeds { @has_set_work(old self, key, result) }
+
   if @started.has(key) { fail :already_started }
   status = @status(key) else fail :nothing_to_do
   if status is :settled { fail :nothing_to_do }
@@ -154,30 +272,129 @@ pub fn WantedMap.start(edit self, key: K) -> Work<K, V> fails WorkRefusal {
 // Reports that the work succeeded, so that the key is now as `work.wanted` says. If something else
 // is wanted by now, the key is outstanding again.
 pub fn WantedMap.finish(edit self, work: Work<K, V>) fails WorkRefusal {
+  claim succeeds == (old self).is_in_progress(work)
+  claim if fails { identical(self, old self) }
+  claim if succeeds { @has_set_work(old self, work.key, none) }
+  claim if succeeds {
+    @has_set_observed(
+      old self,
+      work.key,
+      if work.wanted is some(value) { :present(value) } else { :absent },
+    )
+  }
+
+  // Outdated work never settles a key, and the key is given out again.
+  claim if succeeds and work.wanted != @wanted(work.key) {
+    @status(work.key) != :settled and @is_ready(work.key)
+  }
+
   @release(work)
   if work.wanted is some(value) { @report(work.key, value) } else { @report_absent(work.key) }
 }
 
 // Ends the work without reporting anything about its key.
 pub fn WantedMap.release(edit self, work: Work<K, V>) fails WorkRefusal {
+  claim succeeds == (old self).is_in_progress(work)
+  claim if fails { identical(self, old self) }
+  claim if succeeds { @has_set_work(old self, work.key, none) }
+
   if @started.get(work.key)?.id != work.id { fail :already_ended }
   _ = @started.remove(work.key)
-  if is_outstanding(@status(work.key)) { @ready.add(work.key) }
+  if is_outstanding(@sides.status(work.key)) { @ready.add(work.key) }
 }
 
 // Returns the range of the texts that start with a prefix, such as the paths inside a folder.
 pub fn with_prefix(prefix: Str) -> KeyRange<Text> { key_range.with_prefix(prefix) }
 
 fn WantedMap.set_wanted(edit self, key: K, take wanted: V?) {
-  @relist(key, @sides.set_wanted(key, wanted))
+  claim @has_set_wanted(old self, key, old wanted)
+  claim @observes_the_same_as(old self) and @has_the_same_work_as(old self)
+
+  change = @sides.set_wanted(key, wanted)
+  @lists.move(key, change.was, change.now)
+  if not @started.has(key) { update_ready(edit @ready, key, change) }
 }
 
 fn WantedMap.set_observed(edit self, key: K, take observed: Observed<V>) {
-  @relist(key, @sides.set_observed(key, observed))
+  claim @has_set_observed(old self, key, old observed)
+  claim @wants_the_same_as(old self) and @has_the_same_work_as(old self)
+
+  change = @sides.set_observed(key, observed)
+  @lists.move(key, change.was, change.now)
+  if not @started.has(key) { update_ready(edit @ready, key, change) }
 }
 
-fn WantedMap.relist(edit self, key: K, change: Transition) {
-  @lists.move(key, change.was, change.now)
-  if is_outstanding(change.was) == is_outstanding(change.now) or @started.has(key) { return }
-  if is_outstanding(change.now) { @ready.add(key) } else { @ready.remove(key) }
+fn WantedMap.set_each_observed(edit self, keys: [K], observed: Observed<V>) {
+  claim every key: K {
+    identical(@observed(key), if keys.has(key) { observed } else { (old self).observed(key) })
+  }
+
+  claim @wants_the_same_as(old self) and @has_the_same_work_as(old self)
+
+  for at, key in keys {
+    invariant @wants_the_same_as(old self) and @has_the_same_work_as(old self)
+    invariant every other: K {
+      identical(
+        @observed(other),
+        if keys[..at].has(other) { observed } else { (old self).observed(other) },
+      )
+    }
+
+    @set_observed(key, observed)
+  }
+}
+
+fn update_ready<K: Key + Ordered + Copy + Owned>(
+  edit ready: KeyList<K>,
+  key: K,
+  change: Transition,
+) {
+  if is_outstanding(change.was) == is_outstanding(change.now) { return }
+  if is_outstanding(change.now) { ready.add(key) } else { ready.remove(key) }
+}
+
+// The claims above are written in these terms.
+
+pub spec fn WantedMap.is_ready(self, key: K) -> Bool {
+  is_outstanding(@status(key)) and @work_on(key) is none
+}
+
+pub spec fn WantedMap.is_in_progress(self, work: Work<K, V>) -> Bool {
+  @work_on(work.key) is some(current) and current.id == work.id
+}
+
+pub spec fn WantedMap.wants_the_same_as(self, was: WantedMap<K, V>) -> Bool {
+  every key: K { identical(@wanted(key), was.wanted(key)) }
+}
+
+pub spec fn WantedMap.observes_the_same_as(self, was: WantedMap<K, V>) -> Bool {
+  every key: K { identical(@observed(key), was.observed(key)) }
+}
+
+pub spec fn WantedMap.has_the_same_work_as(self, was: WantedMap<K, V>) -> Bool {
+  identical(@started, was.started) and @next_work_id == was.next_work_id
+}
+
+// Each of these says that one key has a new value, and that every other key is as it was.
+
+pub spec fn WantedMap.has_set_wanted(self, was: WantedMap<K, V>, key: K, wanted: V?) -> Bool {
+  identical(@wanted(key), wanted)
+    and every other: K { other == key or identical(@wanted(other), was.wanted(other)) }
+}
+
+pub spec fn WantedMap.has_set_observed(
+  self,
+  was: WantedMap<K, V>,
+  key: K,
+  observed: Observed<V>,
+) -> Bool {
+  identical(@observed(key), observed) and every other: K {
+    other == key or identical(@observed(other), was.observed(other))
+  }
+}
+
+pub spec fn WantedMap.has_set_work(self, was: WantedMap<K, V>, key: K, work: Work<K, V>?) -> Bool {
+  identical(@work_on(key), work) and every other: K {
+    other == key or identical(@work_on(other), was.work_on(other))
+  }
 }

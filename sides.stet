@@ -1,6 +1,6 @@
 // The wanted and the observed side of every key. All else in the map can be worked out from these.
 
-import sorted { SortedMap }
+import sorted { Iter, SortedMap, index_of }
 import ./comparison { Observed, Status, compare }
 import ./coverage { Coverage }
 import ./key_range { KeyRange }
@@ -13,11 +13,18 @@ pub type Sides<K: Key + Ordered + Copy + Owned, V: Equal + Copy + Owned> {
   rows: SortedMap<K, Row<V>>,
   coverage: Coverage<K>,
 }
+  claim @rows.is_valid()
 
 // A key's status before and after an edit.
 pub data Transition { was: Status?, now: Status? }
 
-pub fn Sides.new() -> Sides<K, V> { Sides { rows: SortedMap.new(), coverage: Coverage.new() } }
+pub fn Sides.new() -> Sides<K, V> {
+  claim every key: K {
+    result.wanted(key) is none and result.observed(key) is :unknown
+  }
+
+  Sides { rows: SortedMap.new(), coverage: Coverage.new() }
+}
 
 pub fn Sides.wanted(self, key: K) -> V? { (try @rows.get(key)).wanted }
 
@@ -25,9 +32,23 @@ pub fn Sides.observed(self, key: K) -> Observed<V> {
   if @rows.get(key) is some(row) { row.observed } else { @observed_without_row(key) }
 }
 
-pub fn Sides.status(self, key: K) -> Status? { (try @rows.get(key)).status() }
+pub fn Sides.status(self, key: K) -> Status? {
+  claim result == compare(@wanted(key), @observed(key))
+
+  (try @rows.get(key)).status()
+}
+
+pub spec fn Sides.has_row(self, key: K) -> Bool { @rows.value_of(key) is not none }
 
 pub fn Sides.set_wanted(edit self, key: K, take wanted: V?) -> Transition {
+  claim result.was == (old self).status(key) and result.now == @status(key)
+  claim identical(@wanted(key), old wanted)
+  claim every other: K {
+    other == key or identical(@wanted(other), (old self).wanted(other))
+  }
+
+  claim every other: K { identical(@observed(other), (old self).observed(other)) }
+
   implied = @observed_without_row(key)
   edit row = @rows.get_or_insert(key, Row { wanted: none, observed: implied })
   was = row.status()
@@ -38,6 +59,14 @@ pub fn Sides.set_wanted(edit self, key: K, take wanted: V?) -> Transition {
 }
 
 pub fn Sides.set_observed(edit self, key: K, take observed: Observed<V>) -> Transition {
+  claim result.was == (old self).status(key) and result.now == @status(key)
+  claim identical(@observed(key), old observed)
+  claim every other: K {
+    other == key or identical(@observed(other), (old self).observed(other))
+  }
+
+  claim every other: K { identical(@wanted(other), (old self).wanted(other)) }
+
   implied = @observed_without_row(key)
   edit row = @rows.get_or_insert(key, Row { wanted: none, observed: implied })
   was = row.status()
@@ -50,24 +79,61 @@ pub fn Sides.set_observed(edit self, key: K, take observed: Observed<V>) -> Tran
 // Sets whether the keys in a range that have no row are absent or unknown. They have no status
 // either way. The caller then sets the observed side of those that have one.
 pub fn Sides.set_covered(edit self, range: KeyRange<K>, is_covered: Bool) {
+  claim every key: K {
+    if range.has(key) and not @has_row(key) {
+      if is_covered { @observed(key) is :absent } else { @observed(key) is :unknown }
+    } else {
+      identical(@observed(key), (old self).observed(key))
+    }
+  }
+
+  claim every key: K { identical(@wanted(key), (old self).wanted(key)) }
+  claim every key: K { @status(key) == (old self).status(key) }
+
   @coverage.set(range, is_covered)
 }
 
 // Returns the keys in a range that have a row, and pass a test.
 pub fn Sides.keys_with_rows(self, range: KeyRange<K>, matches: fn(K) -> Bool) -> List<K> {
+  claim every key in result { range.has(key) and matches(key) }
+  claim every key: K {
+    if range.has(key) and @has_row(key) and matches(key) { result.has(key) }
+  }
+
+  inside = @rows_in(range)
+  spec all = inside.entries()
+  var keys = List<K>()
+  for at, entry in inside {
+    invariant at <= all.size and identical(_rest.remaining(), all[at..])
+    invariant every key in keys { range.has(key) and matches(key) }
+    invariant every i in 0..at {
+      if matches(all[i].key) { keys.has(all[i].key) }
+    }
+
+    if matches(entry.key) { keys.push(entry.key) }
+  }
+
+  keys
+}
+
+fn Sides.rows_in(self, range: KeyRange<K>) -> Iter<K, Row<V>> {
+  claim result.is_valid() and not result.is_reversed()
+  claim every entry in result.entries() { range.has(entry.key) }
+  claim every key: K {
+    if range.has(key) and @has_row(key) { index_of(result.entries(), key) >= 0 }
+  }
+
   from_low = match range.low {
     :unbounded => @rows.iter()
     :included(low) => @rows.iter().at_least(low)
     :excluded(low) => @rows.iter().greater_than(low)
   }
 
-  inside = match range.high {
+  match range.high {
     :unbounded => from_low
     :included(high) => from_low.at_most(high)
     :excluded(high) => from_low.less_than(high)
   }
-
-  inside.filter_map((key, _) => if matches(key) { key } else { none })
 }
 
 fn Sides.observed_without_row(self, key: K) -> Observed<V> {

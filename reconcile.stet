@@ -3,6 +3,8 @@
 
 pub module
 
+must only panic explicitly
+
 import sorted { SortedMap }
 import ./comparison { compare, is_outstanding }
 import ./key_list { KeyList, is_page, spans }
@@ -43,6 +45,9 @@ pub type WantedMap<K: Key + Ordered + Copy + Owned, V: Equal + Copy + Owned> {
     finish,
   ] { @observes_the_same_as(old self) }
   claim every pub method except [start, finish, release] { @has_the_same_work_as(old self) }
+
+  // An id is never used twice, so old work can't be mistaken for a later attempt at its key.
+  claim every pub method { @revives_no_work_of(old self) }
 
 // One attempt to settle a key. Give it back only to the map that it came from.
 pub type Work<K: Key + Ordered + Copy + Owned, V: Equal + Copy + Owned> {
@@ -274,7 +279,7 @@ pub fn WantedMap.start(edit self, key: K) -> Work<K, V> fails WorkRefusal {
 pub fn WantedMap.finish(edit self, work: Work<K, V>) fails WorkRefusal {
   claim succeeds == (old self).is_in_progress(work)
   claim if fails { identical(self, old self) }
-  claim if succeeds { @has_set_work(old self, work.key, none) }
+  claim if succeeds { @has_set_work(old self, work.key, none) and @has_ended(work) }
   claim if succeeds {
     @has_set_observed(
       old self,
@@ -296,7 +301,7 @@ pub fn WantedMap.finish(edit self, work: Work<K, V>) fails WorkRefusal {
 pub fn WantedMap.release(edit self, work: Work<K, V>) fails WorkRefusal {
   claim succeeds == (old self).is_in_progress(work)
   claim if fails { identical(self, old self) }
-  claim if succeeds { @has_set_work(old self, work.key, none) }
+  claim if succeeds { @has_set_work(old self, work.key, none) and @has_ended(work) }
 
   if @started.get(work.key)?.id != work.id { fail :already_ended }
   _ = @started.remove(work.key)
@@ -361,6 +366,16 @@ pub spec fn WantedMap.is_ready(self, key: K) -> Bool {
 
 pub spec fn WantedMap.is_in_progress(self, work: Work<K, V>) -> Bool {
   @work_on(work.key) is some(current) and current.id == work.id
+}
+
+pub spec fn WantedMap.has_ended(self, work: Work<K, V>) -> Bool {
+  work.id < @next_work_id and not @is_in_progress(work)
+}
+
+pub spec fn WantedMap.revives_no_work_of(self, was: WantedMap<K, V>) -> Bool {
+  every work: Work<K, V> {
+    if was.has_ended(work) { @has_ended(work) } else { true }
+  }
 }
 
 pub spec fn WantedMap.wants_the_same_as(self, was: WantedMap<K, V>) -> Bool {

@@ -1,0 +1,99 @@
+// Laws about any series of calls, in the words of the spec. Each function makes the real calls, and
+// is only here for its proof.
+
+import ./reconcile { KeyRange, Status, WantedMap, Work }
+
+pub type Files = WantedMap<Text, Int>
+
+pub type Call =
+  | want(Text, Int)
+  | unwant(Text)
+  | report(Text, Int)
+  | report_absent(Text)
+  | forget(Text)
+  | report_listing(KeyRange<Text>, Map<Text, Int>)
+  | forget_range(KeyRange<Text>)
+  | start(Text)
+  | finish(Work<Text, Int>)
+  | release(Work<Text, Int>)
+
+// A key is judged absent only by an explicit report, or by a complete listing that covers it.
+pub fn is_absent_only_if_told(calls: [Call], key: Text) -> Files {
+  claim if result.observed(key) is :absent or result.status(key) == :missing {
+    any call in calls { says_absent(call, key) }
+  }
+
+  var files = Files.new()
+  for at, call in calls {
+    invariant if files.observed(key) is :absent {
+      any i in 0..at { says_absent(calls[i], key) }
+    }
+
+    make(edit files, call)
+  }
+
+  files
+}
+
+// Once work has been finished or released, it can never end a later attempt or report anything.
+pub fn ended_work_stays_ended(
+  edit files: Files,
+  work: Work<Text, Int>,
+  has_succeeded: Bool,
+  calls: [Call],
+) {
+  claim if (old files).is_in_progress(work) { not files.is_in_progress(work) }
+
+  if has_succeeded { files.finish(work) } else { files.release(work) }
+  for call in calls {
+    invariant files.has_ended(work)
+
+    make(edit files, call)
+  }
+}
+
+// A count is the length of a list that has each key with that status once, and no other.
+pub fn counted_keys(files: Files, status: Status) -> List<Text> {
+  claim result.size == files.count(status)
+  claim every key: Text { result.has(key) == (files.status(key) == status) }
+  claim every j in 0..result.size {
+    every i in 0..j { result[i] != result[j] }
+  }
+
+  files.keys(status)
+}
+
+// Finishing a removal is an explicit report that the key is gone.
+spec fn says_absent(call: Call, key: Text) -> Bool {
+  match call {
+    :report_absent(reported) => reported == key
+    :report_listing(range, listing) => range.has(key) and not listing.has(key)
+    :finish(work) => work.key == key and work.wanted is none
+    else => false
+  }
+}
+
+fn make(edit files: Files, call: Call) {
+  claim every key: Text {
+    if files.observed(key) is :absent {
+      (old files).observed(key) is :absent or says_absent(call, key)
+    }
+  }
+
+  claim every work: Work<Text, Int> {
+    if (old files).has_ended(work) { files.has_ended(work) }
+  }
+
+  match call {
+    :want(key, value) => files.want(key, value)
+    :unwant(key) => files.unwant(key)
+    :report(key, value) => files.report(key, value)
+    :report_absent(key) => files.report_absent(key)
+    :forget(key) => files.forget(key)
+    :report_listing(range, listing) => files.report_listing(range, listing) catch _ {}
+    :forget_range(range) => files.forget_range(range)
+    :start(key) => _ = files.start(key) catch _ { return }
+    :finish(work) => files.finish(work) catch _ {}
+    :release(work) => files.release(work) catch _ {}
+  }
+}

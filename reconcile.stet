@@ -70,10 +70,11 @@ WorkRefusal is Shown {
   }
 }
 
-// A listing had a key that is outside the range it was given for.
-pub data OutsideRange<K> { key: K }
+// A listing had a key that is outside the range it was given for. It doesn't hold the key, since a
+// caller with maps of two key types couldn't then pass on both of their failures.
+pub data OutsideRange {}
 
-OutsideRange<K> is Shown {
+OutsideRange is Shown {
   fn text(self) -> Text { "the listing has a key that is outside its range" }
 }
 
@@ -201,7 +202,7 @@ pub fn WantedMap.forget(edit self, key: K) {
 // Reports all that exists in a range. Every other key in the range is absent, including any that
 // is only wanted later. It takes time for the keys in the range, and not for the whole map.
 pub fn WantedMap.report_listing(edit self, range: KeyRange<K>, listing: Map<K, V>)
-    fails OutsideRange<K> {
+    fails OutsideRange {
   claim fails == any key, _ in listing { not range.has(key) }
   claim if fails { identical(self, old self) }
   claim if succeeds {
@@ -218,7 +219,7 @@ pub fn WantedMap.report_listing(edit self, range: KeyRange<K>, listing: Map<K, V
 
   // A stray key suggests that the range is wrong, and then keys would wrongly be judged absent.
   for key, _ in listing {
-    if not range.has(key) { fail OutsideRange { key } }
+    if not range.has(key) { fail OutsideRange {} }
   }
 
   @sides.set_covered(range, true)

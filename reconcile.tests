@@ -64,7 +64,7 @@ test "a listing with a stray key is refused, and changes nothing" {
   var map = WantedMap<Text, Int>.new()
   map.want("a/1", 1)
   listing = Map<Text, Int>.of_pairs([("a/2", 1), ("b/1", 1)])
-  expect map.report_listing(with_prefix("a/"), listing) fails OutsideRange { key: "b/1" }
+  expect map.report_listing(with_prefix("a/"), listing) fails OutsideRange {}
   expect map.status("a/1") == :unknown and map.observed("a/2") == :unknown
 }
 

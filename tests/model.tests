@@ -171,7 +171,7 @@ fn Pair.list(edit self, span: Span, found: [(SmallKey, Value)]) {
   var listing = Map<Int, Value>()
   for (key, value) in found { listing[key] = value }
   if listing.any((key, _) => not span.has(key)) {
-    expect @map.report_listing(span.range(), listing) fails OutsideRange { .. }
+    expect @map.report_listing(span.range(), listing) fails OutsideRange {}
     return
   }
 

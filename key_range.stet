@@ -26,8 +26,12 @@ pub fn KeyRange.has(self, key: K) -> Bool {
 
 // Returns the range of the texts that start with a prefix, such as the paths inside a folder.
 pub fn with_prefix(prefix: Str) -> KeyRange<Text> {
+  claim terminates
+
   var end: Text = prefix
   while end.pop() is some(last) {
+    decreases end.size
+
     if next_char(last) is some(next) {
       end.push_char(next)
       return KeyRange { low: :included(prefix), high: :excluded(end) }

@@ -67,18 +67,24 @@ fn Coverage.add_cut(edit self, cut: Cut<K>) {
   _ = @cuts.put(cut, @is_covered_at(cut))
 }
 
+// Sets all that lies between two places. There has to be a cut at the end already.
 fn Coverage.fill(edit self, start: Cut<K>?, end: Cut<K>?, is_covered: Bool) {
-  proved require if end is some(high) { @has_cut(high) }
-  proved require if start is some(low) and end is some(high) { low < high }
+  spec is_prepared = if end is some(high) {
+    (old self).has_cut(high) and not (start is some(low) and low >= high)
+  } else {
+    true
+  }
+
   claim every place: Cut<K> {
-    @state(place)
-      == if is_between(place, start, end) { is_covered } else { (old self).state(place) }
+    not is_prepared
+      or @state(place)
+        == if is_between(place, start, end) { is_covered } else { (old self).state(place) }
   } by {
     @floor_is_nearest(place)
     (old self).floor_is_nearest(place)
   }
 
-  remove_between(edit @cuts, start, end)
+  @remove_between(start, end)
   if start is some(low) { _ = @cuts.put(low, is_covered) } else { @starts_covered = is_covered }
 }
 
@@ -94,34 +100,30 @@ fn Coverage.remove_if_needless(edit self, cut: Cut<K>) {
 }
 
 // SortedMap's remove_range has no open ends, and takes time for the whole map.
-fn remove_between<K: Key + Ordered + Copy + Owned>(
-  edit cuts: SortedMap<Cut<K>, Bool>,
-  start: Cut<K>?,
-  end: Cut<K>?,
-) {
-  proved require cuts.is_valid()
-  claim cuts.is_valid()
+fn Coverage.remove_between(edit self, start: Cut<K>?, end: Cut<K>?) {
+  claim @starts_covered == old @starts_covered
   claim every cut: Cut<K> {
-    cuts.value_of(cut) == if is_between(cut, start, end) { none } else { (old cuts).value_of(cut) }
+    @cuts.value_of(cut)
+      == if is_between(cut, start, end) { none } else { (old @cuts).value_of(cut) }
   }
 
-  var entries = cuts.iter()
+  var entries = @cuts.iter()
   if start is some(low) { entries = entries.at_least(low) }
   if end is some(high) { entries = entries.less_than(high) }
   doomed = entries.map((cut, _) => cut)
   prove every cut in doomed { is_between(cut, start, end) }
   prove every cut: Cut<K> {
-    if is_between(cut, start, end) and cuts.value_of(cut) is not none { doomed.has(cut) }
+    if is_between(cut, start, end) and @cuts.value_of(cut) is not none { doomed.has(cut) }
   }
 
   for at, cut in doomed {
-    invariant cuts.is_valid()
+    invariant @cuts.is_valid()
     invariant every other: Cut<K> {
-      cuts.value_of(other)
-        == if doomed[..at].has(other) { none } else { (old cuts).value_of(other) }
+      @cuts.value_of(other)
+        == if doomed[..at].has(other) { none } else { (old @cuts).value_of(other) }
     }
 
-    _ = cuts.remove(cut)
+    _ = @cuts.remove(cut)
   }
 }
 

@@ -20,10 +20,9 @@ pub spec fn StatusLists.is_listed_as(self, key: K, status: Status?) -> Bool {
 
 // Moves a key from one list to another, where none stands for no list.
 pub fn StatusLists.move(edit self, key: K, was: Status?, now: Status?) {
-  proved require @is_listed_as(key, was)
+  claim if (old self).is_listed_as(key, was) { @is_listed_as(key, now) }
   claim every other: K, status: Status {
-    @list(status).has(other)
-      == if other == key { now == status } else { (old self).list(status).has(other) }
+    other == key or @list(status).has(other) == (old self).list(status).has(other)
   }
 
   if was == now { return }

@@ -63,6 +63,28 @@ pub fn counted_keys(files: Files, status: Status) -> List<Text> {
   files.keys(status)
 }
 
+// A caller who stops when the map is done leaves nothing behind, as far as the reports go.
+pub fn done_means_as_wanted(files: Files) -> Bool {
+  claim if result {
+    every key: Text {
+      if files.wanted(key) is some(value) {
+        files.observed(key) == :present(value)
+      } else {
+        files.observed(key) is not :present(_)
+      }
+    }
+  }
+
+  files.is_done()
+}
+
+// A caller who isn't done is never left with nothing to start and nothing to wait for.
+pub fn is_never_stuck(files: Files) -> Bool {
+  claim result
+
+  files.is_done() or not files.next(1).is_empty() or not files.all_work().is_empty()
+}
+
 // Finishing a removal is an explicit report that the key is gone.
 spec fn says_absent(call: Call, key: Text) -> Bool {
   match call {

@@ -160,7 +160,18 @@ pub fn WantedMap.work_on(self, key: K) -> Work<K, V>? { @started.get(key) }
 // Returns all the work that is in progress, in ascending order of key.
 pub fn WantedMap.all_work(self) -> List<Work<K, V>> {
   claim result.size == @work_count()
+  claim every work in result { identical(@work_on(work.key), some(work)) }
+  claim every key: K {
+    if @work_on(key) is not none {
+      any work in result { work.key == key }
+    }
+  }
 
+  claim every j in 0..result.size {
+    every i in 0..j { result[i].key < result[j].key }
+  }
+
+  proof @started.is_ascending_when_valid()
   @started.values()
 }
 

@@ -36,7 +36,6 @@ pub fn Coverage.set(edit self, range: KeyRange<K>, is_covered: Bool) {
 
   start = cut_below(range.low)
   end = cut_above(range.high)
-  prove every key: K { range.has(key) == is_between((key, false), start, end) }
   if start is some(low) and end is some(high) and low >= high { return }
 
   // A cut at the end keeps what lies beyond it as it was.
@@ -49,17 +48,13 @@ pub fn Coverage.set(edit self, range: KeyRange<K>, is_covered: Bool) {
 fn Coverage.is_covered_at(self, cut: Cut<K>) -> Bool {
   claim result == @state(cut)
 
-  proof @cuts.is_ascending_when_valid()
-  proof @floor_is_nearest(cut)
   var earlier = @cuts.iter().at_most(cut).descending()
-  proof earlier.is_ascending_when_valid()
   earlier.next()?.value else @starts_covered
 }
 
 fn Coverage.add_cut(edit self, cut: Cut<K>) {
   claim @has_cut(cut)
   claim every place: Cut<K> { @state(place) == (old self).state(place) } by {
-    @floor_is_nearest(place)
     (old self).floor_is_nearest(place)
     (old self).floor_is_nearest(cut)
   }
@@ -111,13 +106,11 @@ fn Coverage.remove_between(edit self, start: Cut<K>?, end: Cut<K>?) {
   if start is some(low) { entries = entries.at_least(low) }
   if end is some(high) { entries = entries.less_than(high) }
   doomed = entries.map((cut, _) => cut)
-  prove every cut in doomed { is_between(cut, start, end) }
   prove every cut: Cut<K> {
     if is_between(cut, start, end) and @cuts.value_of(cut) is not none { doomed.has(cut) }
   }
 
   for at, cut in doomed {
-    invariant @cuts.is_valid()
     invariant every other: Cut<K> {
       @cuts.value_of(other)
         == if doomed[..at].has(other) { none } else { (old @cuts).value_of(other) }

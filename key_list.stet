@@ -16,7 +16,6 @@ pub spec fn KeyList.has(self, key: K) -> Bool { @keys.value_of(key) is not none 
 pub fn KeyList.size(self) -> Size {
   claim (result == 0) == every key: K { not @has(key) }
 
-  prove if @keys.size > 0 { @has(@keys.entries()[0].key) }
   @keys.size
 }
 

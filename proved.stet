@@ -24,13 +24,7 @@ pub fn is_absent_only_if_told(calls: [Call], key: Text) -> Files {
   }
 
   var files = Files.new()
-  for at, call in calls {
-    invariant if files.observed(key) is :absent {
-      any i in 0..at { says_absent(calls[i], key) }
-    }
-
-    make(edit files, call)
-  }
+  for call in calls { make(edit files, call) }
 
   files
 }

@@ -348,17 +348,7 @@ fn WantedMap.set_each_observed(edit self, keys: [K], observed: Observed<V>) {
 
   claim @wants_the_same_as(old self) and @has_the_same_work_as(old self)
 
-  for at, key in keys {
-    invariant @wants_the_same_as(old self) and @has_the_same_work_as(old self)
-    invariant every other: K {
-      identical(
-        @observed(other),
-        if keys[..at].has(other) { observed } else { (old self).observed(other) },
-      )
-    }
-
-    @set_observed(key, observed)
-  }
+  for key in keys { @set_observed(key, observed) }
 }
 
 fn update_ready<K: Key + Ordered + Copy + Owned>(

@@ -11,3 +11,11 @@
 4. Finishing work for an outdated wanted value never marks the key settled.
 5. The next keys are the outstanding ones that nobody is working on. None is skipped, and no key is given to two workers at once.
 6. A call that is refused changes nothing.
+
+# Other rules
+- Finishing work is the latest report about its key, so it replaces any that arrived while the work was in progress.
+- Work stays in progress until it's finished or released, even if its key settles or leaves the map meanwhile.
+- A key that is both unwanted and unknown has no status, even if it was once wanted or surplus. Only a report can make it surplus.
+- A range whose ends are the wrong way around has no keys, and isn't an error.
+- A value that isn't equal to itself, such as a NaN, never settles.
+- A `Work` isn't tied to its map. Another map, or a copy, may take it for its own attempt at the same key.

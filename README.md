@@ -1,2 +1,86 @@
 # reconcile
-A map with a wanted side and an observed side for every key, which keeps live lists of what still needs doing.
+A map with a wanted side and an observed side for every key, for sync tools and device managers. You edit the wanted values and report the observed ones, singly or as a complete listing of a key range. The map keeps live lists of what still needs doing, so you never compare two whole maps.
+
+Add it to your program with `stet add PATH/TO/THIS/FOLDER local/reconcile`.
+
+```stet
+import local/reconcile { WantedMap, with_prefix }
+
+fn main() {
+  var lamps = WantedMap<Text, Int>.new()
+  lamps.want("hall/ceiling", 80)
+  lamps.want("hall/desk", 30)
+
+  // This is everything in the hall, so the desk lamp is missing and the floor lamp is surplus.
+  found = Map<Text, Int>.of_pairs([("hall/ceiling", 80), ("hall/floor", 10)])
+  lamps.report_listing(with_prefix("hall/"), found)
+
+  // One pass over what is outstanding. With `after`, a key that fails doesn't hold up the others.
+  var after: Text? = none
+  while lamps.next(1, after) is [key] {
+    after = key
+    work = lamps.start(key)
+    if send(work.key, work.wanted) { lamps.finish(work) } else { lamps.release(work) }
+  }
+
+  Console.print("{lamps.count(:settled)} settled, done: {lamps.is_done()}")
+}
+
+// Stands in for a call to the device, and says whether it worked.
+fn send(lamp: Str, level: Int?) -> Bool {
+  Console.print(if level is some(percent) { "set {lamp} to {percent}" } else { "remove {lamp}" })
+  true
+}
+```
+It prints:
+```
+set hall/desk to 30
+remove hall/floor
+2 settled, done: true
+```
+demo/main.stet is a longer example, in which a file is edited during its upload.
+
+## Statuses
+| | Nothing reported | Absent | Present |
+|-|-|-|-|
+| **Wanted** | `:unknown` | `:missing` | `:settled` if the values are equal, or else `:different` |
+| **Not wanted** | none | none | `:surplus` |
+
+Every status but `:settled` is *outstanding*. A key can be any type that has `<` and can be a Map's key, and a value any that has `==`.
+
+## Calls
+| Call | What it does |
+|-|-|
+| `want(key, value)`, `unwant(key)` | Edits the wanted side. |
+| `report(key, value)`, `report_absent(key)` | Reports one key. |
+| `report_listing(range, listing)` | Reports all that exists in a range. The range's other keys are absent, even those that you only want later. It fails with `OutsideRange` if a listed key isn't in the range. |
+| `forget(key)`, `forget_range(range)` | Withdraws reports, such as when a device has been out of reach. |
+| `status(key)`, `wanted(key)`, `observed(key)` | Reads one key. |
+| `keys(status, limit, after)`, `count(status)` | Reads a status list in key order, or its size. `limit` and `after` are optional. |
+| `next(limit, after)`, `ready_count()` | The same, for the outstanding keys that nobody is working on. Only `after` is optional. |
+| `start(key)` | Marks a key as being worked on, and returns a `Work` with its `key`, its `status` and the `wanted` value, which is none for a removal. It fails with `:already_started` or `:nothing_to_do`. |
+| `finish(work)` | Ends the work, and reports that the key is now as `work.wanted` says. |
+| `release(work)` | Ends the work, and reports nothing. Both fail with `:already_ended` if it has ended. |
+| `work_on(key)`, `all_work()`, `work_count()` | Reads the work in progress, so that you can release that of a lost worker. |
+| `is_done()` | Says whether nothing is outstanding and no work is in progress. |
+
+A range is `KeyRange {}` for all keys, `with_prefix("a/")`, or one with ends of your own, such as `KeyRange { low: :excluded(previous), high: :included(last) }` for a page of a long listing.
+
+- **The latest report wins.** The map has no clock, so don't report a listing that was taken before work in its range finished.
+- **If you only looked at a key,** report what you saw and `release` the work, since `finish` says that you wrote it.
+- **If a write may or may not have happened,** `release` the work, and then report the key afresh or `forget` it. Do that too for the key of a late worker whose `finish` is refused.
+- **Absences take memory.** One that you report is remembered until a listing or `forget_range` covers it.
+
+Counts take constant time. A call on one key is a few searches of sorted maps, and a page or a listing takes time only for its own keys. With a million paths as keys, an edit took 1 to 8 µs, the most when keys came in no order, and a listing about 1 µs a key.
+
+## What's proved
+- Each key that is wanted or present is in exactly one list, the one that a fresh comparison of its two sides gives, and the counts are exact.
+- A key is judged absent only after `report_absent`, a finished removal, or a listing that covers it and leaves it out.
+- Finishing work for a value that is no longer the wanted one never settles the key, and `next` offers it again.
+- `next` gives only outstanding keys that nobody is working on, in order, and skips none. A key has at most one worker, and work that has ended can never end a later attempt.
+- When `is_done()` is true, every wanted key was last reported with its value, and no other key is reported present.
+- Each edit changes just the keys and the side that it names. A call is refused only in the cases above, and then changes nothing.
+
+The proofs are checked for Text keys and Int values. They're the claims in reconcile.stet and the laws in proved.stet.
+
+It's only tested that a range has the keys that its ends or its prefix say, that a refusal has the right reason, that remembered absences are freed, that a map of a million keys stays fast (test/million_keys.stet), and that other types of key and value work. The whole map is also tested against a plain model, and with several workers at once.

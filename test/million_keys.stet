@@ -78,6 +78,16 @@ fn main() {
 
   check_counts(files, [0, 0, 0, 0, key_count])
 
+  timed("read the settled keys one at a time", () => {
+    var after: Text? = none, count = 0
+    while files.keys(:settled, 1, after) is [key] {
+      after = key
+      count += 1
+    }
+
+    if count != key_count { panic("the pages had {count} keys") }
+  })
+
   everything = Map.of(List.filled_by(key_count, file => file), file => (path(file), file))
   timed("list everything, unchanged", () => files.report_listing(KeyRange {}, everything))
   check_counts(files, [0, 0, 0, 0, key_count])

@@ -1,5 +1,7 @@
 // The part of the key space that a listing speaks for.
 
+part proofs/prefixes
+
 // Either end can be included or excluded, since a page of a listing usually runs from just after
 // the previous page's last key up to and including its own.
 pub type Bound<K> = unbounded | included(K) | excluded(K)
@@ -11,6 +13,12 @@ pub data KeyRange<K: Key + Ordered + Copy + Owned> {
 }
 
 pub fn KeyRange.has(self, key: K) -> Bool {
+  // The map's claims are written in terms of this function, so a slip here would change them too.
+  spec is_before = (@low is :included(low) and key < low) or (@low is :excluded(low) and key <= low)
+  spec is_beyond =
+    (@high is :included(high) and high < key) or (@high is :excluded(high) and high <= key)
+  claim result == not (is_before or is_beyond)
+
   is_past_low = match @low {
     :unbounded => true
     :included(low) => key >= low
@@ -26,15 +34,48 @@ pub fn KeyRange.has(self, key: K) -> Bool {
 
 // Returns the range of the texts that start with a prefix, such as the paths inside a folder.
 pub fn with_prefix(prefix: Str) -> KeyRange<Text> {
+  claim every key: Text { result.has(key) == key.starts_with(prefix) }
   claim terminates
+
+  prove every key: Text {
+    if key.starts_with(prefix) { key >= prefix }
+  } by {
+    prefix_comes_first(prefix, key)
+  }
 
   var end: Text = prefix
   while end.pop() is some(last) {
     decreases end.size
+    invariant prefix.starts_with(end)
+    invariant every key: Text {
+      key.starts_with(prefix) == (key >= prefix and key.starts_with(end))
+    }
+
+    spec stem = end.bytes
+    spec head = stem + utf8_of(Int(last))
+    prove every key: Text {
+      key.starts_with(prefix) == (key >= prefix and key.bytes.starts_with(head))
+    }
+
+    prove every key: Text {
+      if key >= prefix { not key.bytes.less(head) }
+    } by {
+      prefix_comes_first(head, prefix)
+    }
 
     if next_char(last) is some(next) {
       end.push_char(next)
+      prove every key: Text { key.starts_with(prefix) == (prefix <= key < end) } by {
+        ends_at_next_char(stem, Int(last), Int(next), key)
+      }
+
       return KeyRange { low: :included(prefix), high: :excluded(end) }
+    }
+
+    prove every key: Text {
+      key.starts_with(prefix) == (key >= prefix and key.starts_with(end))
+    } by {
+      ends_with_stem(stem, key)
     }
   }
 

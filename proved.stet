@@ -1,7 +1,7 @@
 // Laws about any series of calls, in the words of the spec. Each function makes the real calls, and
 // is only here for its proof.
 
-import ./reconcile { KeyRange, Status, WantedMap, Work }
+import ./reconcile { KeyRange, Status, WantedMap, Work, with_prefix }
 
 pub type Files = WantedMap<Text, Int>
 
@@ -28,6 +28,24 @@ pub fn is_absent_only_if_told(calls: [Call], key: Text) -> Files {
 
   files
 }
+
+// A listing of one folder never says anything about a key outside it, and leaves none inside it
+// unknown.
+pub fn lists_just_its_folder(edit files: Files, folder: Str, listing: Map<Text, Int>) {
+  claim succeeds == every key, _ in listing { key.starts_with(folder) }
+  claim every key: Text {
+    if succeeds and key.starts_with(folder) {
+      files.observed(key) == if listing.get(key) is some(value) { :present(value) } else { :absent }
+    } else {
+      files.observed(key) == (old files).observed(key)
+    }
+  }
+
+  files.report_listing(with_prefix(folder), listing)
+}
+
+// A range that is given no ends has every key.
+pub proof fn open_range_has_every_key(key: Text) { claim KeyRange<Text> {}.has(key) }
 
 // Once work has been finished or released, it can never end a later attempt or report anything.
 pub fn ended_work_stays_ended(

@@ -321,7 +321,11 @@ pub fn WantedMap.release(edit self, work: Work<K, V>) fails WorkRefusal {
 }
 
 // Returns the range of the texts that start with a prefix, such as the paths inside a folder.
-pub fn with_prefix(prefix: Str) -> KeyRange<Text> { key_range.with_prefix(prefix) }
+pub fn with_prefix(prefix: Str) -> KeyRange<Text> {
+  claim every key: Text { result.has(key) == key.starts_with(prefix) }
+
+  key_range.with_prefix(prefix)
+}
 
 fn WantedMap.set_wanted(edit self, key: K, take wanted: V?) {
   claim @has_set_wanted(old self, key, old wanted)

@@ -19,3 +19,4 @@
 - A range whose ends are the wrong way around has no keys, and isn't an error.
 - A value that isn't equal to itself, such as a NaN, never settles.
 - A `Work` isn't tied to its map. Another map, or a copy, may take it for its own attempt at the same key.
+- While a key is being worked on, `start` fails with `:already_started`, even if the key has nothing left to do.

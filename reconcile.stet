@@ -268,6 +268,10 @@ pub fn WantedMap.forget_range(edit self, range: KeyRange<K>) {
 // the work is finished or released.
 pub fn WantedMap.start(edit self, key: K) -> Work<K, V> fails WorkRefusal {
   claim succeeds == (old self).is_ready(key)
+  claim if fails {
+    if @work_on(key) is none { fails :nothing_to_do } else { fails :already_started }
+  }
+
   claim if fails { identical(self, old self) }
   claim if succeeds {
     result.key == key and identical(result.wanted, @wanted(key)) and @status(key) == result.status
@@ -290,7 +294,7 @@ pub fn WantedMap.start(edit self, key: K) -> Work<K, V> fails WorkRefusal {
 // is wanted by now, the key is outstanding again.
 pub fn WantedMap.finish(edit self, work: Work<K, V>) fails WorkRefusal {
   claim succeeds == (old self).is_in_progress(work)
-  claim if fails { identical(self, old self) }
+  claim if fails { fails :already_ended and identical(self, old self) }
   claim if succeeds { @has_set_work(old self, work.key, none) and @has_ended(work) }
   claim if succeeds {
     @has_set_observed(
@@ -312,7 +316,7 @@ pub fn WantedMap.finish(edit self, work: Work<K, V>) fails WorkRefusal {
 // Ends the work without reporting anything about its key.
 pub fn WantedMap.release(edit self, work: Work<K, V>) fails WorkRefusal {
   claim succeeds == (old self).is_in_progress(work)
-  claim if fails { identical(self, old self) }
+  claim if fails { fails :already_ended and identical(self, old self) }
   claim if succeeds { @has_set_work(old self, work.key, none) and @has_ended(work) }
 
   if @started.get(work.key)?.id != work.id { fail :already_ended }

@@ -49,6 +49,12 @@ pub type WantedMap<K: Key + Ordered + Copy + Owned, V: Equal + Copy + Owned> {
   // An id is never used twice, so old work can't be mistaken for a later attempt at its key.
   claim every pub method { @revives_no_work_of(old self) }
 
+  // A key's row is freed as soon as it has nothing to say. This can't be claimed of every value,
+  // since a listing covers its range first, and frees the rows afterward.
+  claim every pub method {
+    if (old self).has_no_needless_row() { @has_no_needless_row() }
+  }
+
 // One attempt to settle a key. Give it back only to the map that it came from.
 pub type Work<K: Key + Ordered + Copy + Owned, V: Equal + Copy + Owned> {
   pub readonly key: K,
@@ -83,6 +89,8 @@ pub fn WantedMap.new() -> WantedMap<K, V> {
   claim every key: K {
     result.wanted(key) is none and result.observed(key) is :unknown and result.work_on(key) is none
   }
+
+  claim result.has_no_needless_row()
 
   WantedMap {
     sides: Sides.new(),
@@ -228,6 +236,8 @@ pub fn WantedMap.report_listing(edit self, range: KeyRange<K>, listing: Map<K, V
     }
   }
 
+  claim if succeeds { @keeps_only_keys_with_a_status(range) }
+
   // A stray key suggests that the range is wrong, and then keys would wrongly be judged absent.
   for key, _ in listing {
     if not range.has(key) { fail OutsideRange {} }
@@ -236,6 +246,10 @@ pub fn WantedMap.report_listing(edit self, range: KeyRange<K>, listing: Map<K, V
   @sides.set_covered(range, true)
   @set_each_observed(@sides.keys_with_rows(range, key => not listing.has(key)), :absent)
   spec before = self
+  prove every key: K {
+    if range.has(key) and @sides.has_needless_row(key) { listing.has(key) }
+  }
+
   for key, value in listing {
     invariant @wants_the_same_as(old self) and @has_the_same_work_as(old self)
     invariant every other: K {
@@ -246,7 +260,12 @@ pub fn WantedMap.report_listing(edit self, range: KeyRange<K>, listing: Map<K, V
       }
     }
 
-    @report(key, value)
+    invariant every other: K { @sides.is_covered(other) == before.sides.is_covered(other) }
+    invariant every other: K {
+      if @sides.has_needless_row(other) { before.sides.has_needless_row(other) }
+    }
+
+    @set_observed(key, :present(value))
   }
 }
 
@@ -259,6 +278,8 @@ pub fn WantedMap.forget_range(edit self, range: KeyRange<K>) {
       identical(@observed(key), (old self).observed(key))
     }
   }
+
+  claim @keeps_only_keys_with_a_status(range)
 
   @sides.set_covered(range, false)
   @set_each_observed(@sides.keys_with_rows(range, _ => true), :unknown)
@@ -343,6 +364,9 @@ fn WantedMap.set_wanted(edit self, key: K, take wanted: V?) {
 fn WantedMap.set_observed(edit self, key: K, take observed: Observed<V>) {
   claim @has_set_observed(old self, key, old observed)
   claim @wants_the_same_as(old self) and @has_the_same_work_as(old self)
+  claim every other: K {
+    @sides.has_needless_row(other) == (other != key and (old @sides).has_needless_row(other))
+  }
 
   change = @sides.set_observed(key, observed)
   @lists.move(key, change.was, change.now)
@@ -355,6 +379,11 @@ fn WantedMap.set_each_observed(edit self, keys: [K], observed: Observed<V>) {
   }
 
   claim @wants_the_same_as(old self) and @has_the_same_work_as(old self)
+  claim every key: K {
+    @sides.has_needless_row(key) == (not keys.has(key) and (old @sides).has_needless_row(key))
+  }
+
+  claim every key: K { @sides.is_covered(key) == (old @sides).is_covered(key) }
 
   for key in keys { @set_observed(key, observed) }
 }
@@ -385,6 +414,18 @@ pub spec fn WantedMap.has_ended(self, work: Work<K, V>) -> Bool {
 pub spec fn WantedMap.revives_no_work_of(self, was: WantedMap<K, V>) -> Bool {
   every work: Work<K, V> {
     if was.has_ended(work) { @has_ended(work) } else { true }
+  }
+}
+
+pub spec fn WantedMap.has_row(self, key: K) -> Bool { @sides.has_row(key) }
+
+pub spec fn WantedMap.has_no_needless_row(self) -> Bool {
+  every key: K { not @sides.has_needless_row(key) }
+}
+
+pub spec fn WantedMap.keeps_only_keys_with_a_status(self, range: KeyRange<K>) -> Bool {
+  every key: K {
+    if range.has(key) and @has_row(key) { @status(key) is not none } else { true }
   }
 }
 

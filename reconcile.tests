@@ -92,3 +92,22 @@ test "a listing or forget_range frees the rows of keys that have come and gone" 
   map.report_absent(7)
   expect sides.row_count(map.sides) == 0
 }
+
+test "a key that is wanted and then unwanted leaves no row" {
+  var map = WantedMap<Int, Int>.new()
+  map.report_listing(KeyRange { high: :excluded(50) }, Map())
+  for key in 0..100 { map.want(key, 1) }
+  expect sides.row_count(map.sides) == 100
+  for key in 0..100 { map.unwant(key) }
+  expect sides.row_count(map.sides) == 0
+}
+
+test "a call that says nothing new leaves no row" {
+  var map = WantedMap<Int, Int>.new()
+  map.report_listing(KeyRange { high: :excluded(50) }, Map())
+  map.unwant(1)
+  map.report_absent(2)
+  map.unwant(51)
+  map.forget(52)
+  expect sides.row_count(map.sides) == 0
+}

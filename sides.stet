@@ -20,7 +20,7 @@ pub data Transition { was: Status?, now: Status? }
 
 pub fn Sides.new() -> Sides<K, V> {
   claim every key: K {
-    result.wanted(key) is none and result.observed(key) is :unknown
+    result.wanted(key) is none and result.observed(key) is :unknown and not result.has_row(key)
   }
 
   Sides { rows: SortedMap.new(), coverage: Coverage.new() }
@@ -40,6 +40,15 @@ pub fn Sides.status(self, key: K) -> Status? {
 
 pub spec fn Sides.has_row(self, key: K) -> Bool { @rows.value_of(key) is not none }
 
+pub spec fn Sides.is_covered(self, key: K) -> Bool { @coverage.has(key) }
+
+// Whether a key has a row that says nothing more than having none would.
+pub spec fn Sides.has_needless_row(self, key: K) -> Bool {
+  @rows.value_of(key) is some(row)
+    and row.wanted is none
+    and if @is_covered(key) { row.observed is :absent } else { row.observed is :unknown }
+}
+
 pub fn Sides.set_wanted(edit self, key: K, take wanted: V?) -> Transition {
   claim result.was == (old self).status(key) and result.now == @status(key)
   claim identical(@wanted(key), old wanted)
@@ -48,6 +57,9 @@ pub fn Sides.set_wanted(edit self, key: K, take wanted: V?) -> Transition {
   }
 
   claim every other: K { identical(@observed(other), (old self).observed(other)) }
+  claim every other: K {
+    @has_needless_row(other) == (other != key and (old self).has_needless_row(other))
+  }
 
   implied = @observed_without_row(key)
   edit row = @rows.get_or_insert(key, Row { wanted: none, observed: implied })
@@ -66,6 +78,9 @@ pub fn Sides.set_observed(edit self, key: K, take observed: Observed<V>) -> Tran
   }
 
   claim every other: K { identical(@wanted(other), (old self).wanted(other)) }
+  claim every other: K {
+    @has_needless_row(other) == (other != key and (old self).has_needless_row(other))
+  }
 
   implied = @observed_without_row(key)
   edit row = @rows.get_or_insert(key, Row { wanted: none, observed: implied })
@@ -89,6 +104,9 @@ pub fn Sides.set_covered(edit self, range: KeyRange<K>, is_covered: Bool) {
 
   claim every key: K { identical(@wanted(key), (old self).wanted(key)) }
   claim every key: K { @status(key) == (old self).status(key) }
+  claim every key: K {
+    range.has(key) or @has_needless_row(key) == (old self).has_needless_row(key)
+  }
 
   @coverage.set(range, is_covered)
 }

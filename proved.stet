@@ -64,6 +64,26 @@ pub fn ended_work_stays_ended(
   }
 }
 
+// A key that is neither wanted nor present has no row, unless it was reported absent or forgotten
+// by name.
+pub fn keeps_a_row_only_if_needed(calls: [Call], key: Text) -> Files {
+  claim if result.has_row(key) and result.status(key) is none {
+    any call in calls { singles_out(call, key) }
+  }
+
+  var files = Files.new()
+  for at, call in calls {
+    invariant files.has_no_needless_row()
+    invariant if files.is_singled_out(key) {
+      any earlier in calls[..at] { singles_out(earlier, key) }
+    }
+
+    make(edit files, call)
+  }
+
+  files
+}
+
 // A count is the length of a list that has each key with that status once, and no other.
 pub fn counted_keys(files: Files, status: Status) -> List<Text> {
   claim result.size == files.count(status)
@@ -107,6 +127,14 @@ spec fn says_absent(call: Call, key: Text) -> Bool {
   }
 }
 
+spec fn singles_out(call: Call, key: Text) -> Bool {
+  match call {
+    :report_absent(named) | :forget(named) => named == key
+    :finish(work) => work.key == key and work.wanted is none
+    else => false
+  }
+}
+
 fn make(edit files: Files, call: Call) {
   claim every key: Text {
     if files.observed(key) is :absent {
@@ -116,6 +144,11 @@ fn make(edit files: Files, call: Call) {
 
   claim every work: Work<Text, Int> {
     if (old files).has_ended(work) { files.has_ended(work) }
+  }
+
+  claim if (old files).has_no_needless_row() { files.has_no_needless_row() }
+  claim every key: Text {
+    if files.is_singled_out(key) { (old files).is_singled_out(key) or singles_out(call, key) }
   }
 
   match call {

@@ -419,6 +419,11 @@ pub spec fn WantedMap.revives_no_work_of(self, was: WantedMap<K, V>) -> Bool {
 
 pub spec fn WantedMap.has_row(self, key: K) -> Bool { @sides.has_row(key) }
 
+// Whether a single report has set a key apart from the range around it.
+pub spec fn WantedMap.is_singled_out(self, key: K) -> Bool {
+  if @sides.is_covered(key) { @observed(key) is :unknown } else { @observed(key) is :absent }
+}
+
 pub spec fn WantedMap.has_no_needless_row(self) -> Bool {
   every key: K { not @sides.has_needless_row(key) }
 }

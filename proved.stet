@@ -47,6 +47,42 @@ pub fn lists_just_its_folder(edit files: Files, folder: Str, listing: Map<Text, 
 // A range that is given no ends has every key.
 pub proof fn open_range_has_every_key(key: Text) { claim KeyRange<Text> {}.has(key) }
 
+// Whatever happens between its start and its finish, work settles a key only if the value that was
+// wanted at the start is the one that's wanted now. If it is, that leaves the key nothing to do.
+pub fn settles_only_if_current(edit files: Files, key: Text, calls: [Call]) {
+  claim if succeeds {
+    if files.wanted(key) != (old files).wanted(key) {
+      files.status(key) != :settled and files.is_ready(key)
+    } else if files.wanted(key) is none {
+      files.status(key) is none
+    } else {
+      files.status(key) == :settled
+    }
+  }
+
+  work = files.start(key)
+  for call in calls { make(edit files, call) }
+  files.finish(work)
+}
+
+// Until its work is finished or released, a key can't be given to a second worker, and the first
+// worker's own finish isn't refused.
+pub fn work_stays_in_progress(edit files: Files, key: Text, calls: [Call]) -> Work<Text, Int> {
+  claim succeeds == (old files).is_ready(key)
+  claim if succeeds and not calls.any(call => ends_work_on(call, key)) {
+    not files.is_ready(key) and files.is_in_progress(result)
+  }
+
+  work = files.start(key)
+  for at, call in calls {
+    invariant files.is_in_progress(work) or calls[..at].any(earlier => ends_work_on(earlier, key))
+
+    make(edit files, call)
+  }
+
+  work
+}
+
 // Once work has been finished or released, it can never end a later attempt or report anything.
 pub fn ended_work_stays_ended(
   edit files: Files,
@@ -110,6 +146,28 @@ pub fn done_means_as_wanted(files: Files) -> Bool {
   files.is_done()
 }
 
+// If no other work is in progress, one pass that finishes each key that `next` gives leaves the map
+// done. This is the README's loop.
+pub fn one_pass_is_enough(edit files: Files) {
+  spec was_idle = every key: Text { (old files).work_on(key) is none }
+  claim succeeds
+  claim if was_idle { files.is_done() }
+
+  var after: Text? = none
+  while files.next(1, after) is [key] {
+    invariant if was_idle {
+      every other: Text { files.work_on(other) is none }
+    }
+
+    invariant every other: Text {
+      if after is some(last) and other <= last { not files.is_ready(other) }
+    }
+
+    after = key
+    files.finish(files.start(key))
+  }
+}
+
 // A caller who isn't done is never left with nothing to start and nothing to wait for.
 pub fn is_never_stuck(files: Files) -> Bool {
   claim result
@@ -135,6 +193,13 @@ spec fn singles_out(call: Call, key: Text) -> Bool {
   }
 }
 
+spec fn ends_work_on(call: Call, key: Text) -> Bool {
+  match call {
+    :finish(work) | :release(work) => work.key == key
+    else => false
+  }
+}
+
 fn make(edit files: Files, call: Call) {
   claim every key: Text {
     if files.observed(key) is :absent {
@@ -144,6 +209,12 @@ fn make(edit files: Files, call: Call) {
 
   claim every work: Work<Text, Int> {
     if (old files).has_ended(work) { files.has_ended(work) }
+  }
+
+  claim every work: Work<Text, Int> {
+    if (old files).is_in_progress(work) {
+      files.is_in_progress(work) or ends_work_on(call, work.key)
+    }
   }
 
   claim if (old files).has_no_needless_row() { files.has_no_needless_row() }

@@ -175,6 +175,24 @@ pub fn is_never_stuck(files: Files) -> Bool {
   files.is_done() or not files.next(1).is_empty() or not files.all_work().is_empty()
 }
 
+// No edit hangs. It can't also be claimed never to panic, since its counts of keys and attempts
+// have no limit but their types'.
+pub fn every_edit_ends(edit files: Files, call: Call) {
+  claim terminates
+
+  make(edit files, call)
+}
+
+pub fn every_read_returns(files: Files, key: Text, status: Status, limit: Size, after: Text?) {
+  claim never panics
+  claim terminates
+
+  _ = (files.status(key), files.wanted(key), files.observed(key), with_prefix(key))
+  _ = (files.keys(status, limit, after), files.count(status))
+  _ = (files.next(limit, after), files.ready_count(), files.is_done())
+  _ = (files.work_on(key), files.all_work(), files.work_count())
+}
+
 // Finishing a removal is an explicit report that the key is gone.
 spec fn says_absent(call: Call, key: Text) -> Bool {
   match call {

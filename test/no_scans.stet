@@ -1,0 +1,120 @@
+// Times each call on a small map and on one that is a thousand times as large, in which every list
+// is long. A call that only searches takes a few times as long there, and one that scans takes
+// hundreds of times as long. Since only the ratio counts, the machine's speed doesn't matter.
+
+import reconcile { KeyRange, Status, WantedMap }
+
+const small_size = 100
+const large_size = 1000 * small_size
+const max_ratio = 25
+
+type Rack = WantedMap<Int, Int>
+
+// Each of these leaves the map as it found it.
+type Probe =
+  | read_key
+  | read_page
+  | read_next
+  | want_and_unwant
+  | report_and_forget
+  | list_and_forget_range
+  | refused_listing
+  | start_and_release
+  | start_and_finish
+
+// Each shelf has a key of every status, a key that is being worked on, a listed range of its own,
+// and keys to spare. These are their places on it.
+const settled = 0
+const different = 1
+const surplus = 2
+const missing = 3
+const started = 4
+const unknown = 6
+const spare = 8
+const shelf_size = 10
+
+fn between(low: Int, high: Int) -> KeyRange<Int> {
+  KeyRange { low: :included(low), high: :included(high) }
+}
+
+fn rack_of(shelf_count: Int) -> Rack {
+  var rack = Rack.new()
+  for shelf in 0..shelf_count {
+    base = shelf * shelf_size
+    for place in [settled, different, missing, started, unknown] { rack.want(base + place, 1) }
+    listing =
+      Map<Int, Int>.of_pairs([(base + settled, 1), (base + different, 2), (base + surplus, 1)])
+    rack.report_listing(between(base, base + started), listing)
+    _ = rack.start(base + started)
+  }
+
+  rack
+}
+
+fn check(holds: Bool) {
+  if not holds { panic("a call gave the wrong answer") }
+}
+
+fn run(probe: Probe, edit rack: Rack, base: Int) {
+  match probe {
+    :read_key => {
+      check(rack.status(base + missing) == :missing and rack.wanted(base + missing) == 1)
+      check(rack.observed(base + spare) is :unknown and rack.work_on(base + started) is not none)
+    }
+    :read_page => for status in Status.all { check(rack.keys(status, 1, base - 1).size == 1) }
+    :read_next => check(rack.next(1, base) == [base + different] and rack.next(1) == [different])
+    :want_and_unwant => {
+      rack.want(base + spare, 1)
+      rack.unwant(base + spare)
+    }
+    :report_and_forget => {
+      rack.report(base + unknown, 1)
+      rack.report_absent(base + unknown)
+      rack.forget(base + unknown)
+    }
+    :list_and_forget_range => {
+      range = between(base + unknown, base + spare)
+      rack.report_listing(range, Map.of_pairs([(base + spare, 1)]))
+      rack.forget_range(range)
+    }
+    :refused_listing => {
+      rack.report_listing(KeyRange { low: :included(0) }, Map.of_pairs([(-1, 1)])) catch _ {
+        return
+      }
+
+      check(false)
+    }
+    :start_and_release => rack.release(rack.start(base + missing))
+    :start_and_finish => {
+      rack.finish(rack.start(base + different))
+      rack.report(base + different, 2)
+    }
+  }
+}
+
+// Probes the shelves in the middle, which a scan from either end is slow to reach. The best of many
+// short rounds is hardly affected by other load on the machine.
+fn best_time(probe: Probe, edit rack: Rack, shelf_count: Int) -> Duration {
+  first = (shelf_count - small_size) / 2
+  var best = 1h
+  for _ in 0..30 {
+    start = Clock.monotonic()
+    for step in 0..10 * small_size {
+      run(probe, edit rack, (first + step % small_size) * shelf_size)
+    }
+
+    best = min(best, Clock.monotonic() - start)
+  }
+
+  best
+}
+
+fn main() {
+  var small = rack_of(small_size), large = rack_of(large_size)
+  for probe in Probe.all {
+    on_small = best_time(probe, edit small, small_size)
+    on_large = best_time(probe, edit large, large_size)
+    Console.print("{probe.name}: {on_small} on the small map, and {on_large} on the large one")
+    if on_large > on_small * max_ratio { panic("{probe.name} seems to scan the map") }
+  }
+}

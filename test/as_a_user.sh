@@ -1,0 +1,39 @@
+#!/bin/sh
+# Adds the package to a new project, as a user would. The README's example has to print what the
+# README says, and a program that tampers with a Work has to be refused.
+set -eu
+
+package=$PWD
+project=$(mktemp -d)
+trap 'rm -rf "$project"' EXIT
+cd "$project"
+cp "$package/package.stet" .
+mkdir src
+
+# Prints the README's nth fenced block.
+readme_block() {
+  awk -v n="$1" '/^```/ { fences++; next } fences == 2 * n - 1' "$package/README.md"
+}
+
+readme_block 1 > src/main.stet
+stet add "$package" local/reconcile
+stet run src/main.stet > printed
+readme_block 2 | diff - printed
+
+# With an edited Work, a caller could finish for a value that was never written, or end another's
+# attempt.
+for edit in 'work.wanted = 2' 'work.key = 2' 'work.id = 2'; do
+  cat > src/main.stet <<END
+import local/reconcile { WantedMap }
+
+fn main() {
+  var map = WantedMap<Int, Int>.new()
+  map.want(1, 1)
+  var work = map.start(1)
+  $edit
+  map.finish(work)
+}
+END
+  if stet check > report 2>&1; then echo "This was allowed: $edit"; exit 1; fi
+  grep -q "error: private-field" report || { cat report; exit 1; }
+done

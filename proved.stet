@@ -74,11 +74,7 @@ pub fn work_stays_in_progress(edit files: Files, key: Text, calls: [Call]) -> Wo
   }
 
   work = files.start(key)
-  for at, call in calls {
-    invariant files.is_in_progress(work) or calls[..at].any(earlier => ends_work_on(earlier, key))
-
-    make(edit files, call)
-  }
+  for call in calls { make(edit files, call) }
 
   work
 }

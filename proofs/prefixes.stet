@@ -14,7 +14,6 @@ proof fn ends_at_next_char(stem: [u8], last: Int, next: Int, key: [u8]) {
   spec high = stem + utf8_of(next)
   claim key.starts_with(low) == (not key.less(low) and key.less(high))
 
-  prefix_comes_first(low, key)
   between_shares_stem(stem, utf8_of(last), utf8_of(next), key)
   if key.starts_with(stem) {
     compares_by_char(stem, last, key)
@@ -29,7 +28,6 @@ proof fn ends_with_stem(stem: [u8], key: [u8]) {
   spec low = stem + utf8_of(0x10ffff)
   claim key.starts_with(low) == (not key.less(low) and key.starts_with(stem))
 
-  prefix_comes_first(low, key)
   if key.starts_with(stem) { compares_by_char(stem, 0x10ffff, key) }
 }
 
@@ -52,13 +50,10 @@ proof fn compares_by_char(stem: [u8], code: Int, key: [u8]) {
 
   spec rest = key[stem.size..]
   less_past(key, stem + utf8_of(code), stem.size)
-  prefix_comes_first(stem + utf8_of(code), key)
   if rest.size > 0 {
     utf8_match(key, stem, 0)
-    utf8_chars_cut(key, stem.size)
     starts_with_a_char(rest)
     spec tail = rest[utf8_of(found).size..]
-    prove rest == utf8_of(found) + tail
     if found < code { encoding_keeps_order(found, tail, code, []) }
     if found > code { encoding_keeps_order(code, [], found, tail) }
   }
@@ -69,8 +64,6 @@ proof fn starts_with_a_char(text: [u8]) {
 
   claim utf8_whole(text, 0) and is_char(utf8_point(text, 0))
   claim text.starts_with(utf8_of(utf8_point(text, 0)))
-
-  utf8_rest(text)
 }
 
 proof fn encoding_keeps_order(a: Int, after_a: [u8], b: Int, after_b: [u8]) {

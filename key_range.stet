@@ -37,45 +37,16 @@ pub fn with_prefix(prefix: Str) -> KeyRange<Text> {
   claim every key: Text { result.has(key) == key.starts_with(prefix) }
   claim terminates
 
-  prove every key: Text {
-    if key.starts_with(prefix) { key >= prefix }
-  } by {
-    prefix_comes_first(prefix, key)
-  }
-
+  proof ends_with_itself(prefix)
   var end: Text = prefix
   while end.pop() is some(last) {
     decreases end.size
-    invariant prefix.starts_with(end)
-    invariant every key: Text {
-      key.starts_with(prefix) == (key >= prefix and key.starts_with(end))
-    }
+    invariant ends_like(prefix, end)
 
-    spec stem = end.bytes
-    spec head = stem + utf8_of(Int(last))
-    prove every key: Text {
-      key.starts_with(prefix) == (key >= prefix and key.bytes.starts_with(head))
-    }
-
-    prove every key: Text {
-      if key >= prefix { not key.bytes.less(head) }
-    } by {
-      prefix_comes_first(head, prefix)
-    }
-
+    proof steps_back(prefix, end, last)
     if next_char(last) is some(next) {
       end.push_char(next)
-      prove every key: Text { key.starts_with(prefix) == (prefix <= key < end) } by {
-        ends_at_next_char(stem, Int(last), Int(next), key)
-      }
-
       return KeyRange { low: :included(prefix), high: :excluded(end) }
-    }
-
-    prove every key: Text {
-      key.starts_with(prefix) == (key >= prefix and key.starts_with(end))
-    } by {
-      ends_with_stem(stem, key)
     }
   }
 

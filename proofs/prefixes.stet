@@ -3,6 +3,55 @@
 
 part of key_range
 
+// Whether the texts that start with a prefix end where those that start with a part of it do.
+spec fn ends_like(prefix: [u8], part: [u8]) -> Bool {
+  prefix.starts_with(part) and every key: Text {
+    key.bytes.starts_with(prefix) == (not key.bytes.less(prefix) and key.bytes.starts_with(part))
+  }
+}
+
+proof fn ends_with_itself(prefix: [u8]) {
+  claim ends_like(prefix, prefix)
+
+  prove every key: Text {
+    if key.bytes.starts_with(prefix) { not key.bytes.less(prefix) }
+  } by {
+    prefix_comes_first(prefix, key)
+  }
+}
+
+// Taking off the last character either finds the end, or leaves a shorter part with the same one.
+proof fn steps_back(prefix: [u8], stem: Str, last: Char) {
+  spec part = stem.bytes + utf8_of(Int(last))
+
+  require ends_like(prefix, part)
+
+  claim if next_char(last) is some(next) {
+    every key: Text {
+      key.bytes.starts_with(prefix)
+        == (not key.bytes.less(prefix) and key.bytes.less(stem.bytes + utf8_of(Int(next))))
+    }
+  } else {
+    ends_like(prefix, stem)
+  }
+
+  prefix_comes_first(part, prefix)
+  if next_char(last) is some(next) {
+    prove every key: Text {
+      key.bytes.starts_with(part)
+        == (not key.bytes.less(part) and key.bytes.less(stem.bytes + utf8_of(Int(next))))
+    } by {
+      ends_at_next_char(stem, Int(last), Int(next), key)
+    }
+  } else {
+    prove every key: Text {
+      key.bytes.starts_with(part) == (not key.bytes.less(part) and key.starts_with(stem))
+    } by {
+      ends_with_stem(stem, key)
+    }
+  }
+}
+
 spec fn is_char(code: Int) -> Bool { 0 <= code <= 0x10ffff and not 0xd800 <= code <= 0xdfff }
 
 // The texts that start with `stem` and then `last` end where the next character's begin.

@@ -37,11 +37,10 @@ pub fn with_prefix(prefix: Str) -> KeyRange<Text> {
   claim every key: Text { result.has(key) == key.starts_with(prefix) }
   claim terminates
 
-  proof ends_with_itself(prefix)
   var end: Text = prefix
   while end.pop() is some(last) {
     decreases end.size
-    invariant ends_like(prefix, end)
+    invariant ends_like(prefix, end)  // Only the greatest character has been taken off so far.
 
     proof steps_back(prefix, end, last)
     if next_char(last) is some(next) {

@@ -10,16 +10,6 @@ spec fn ends_like(prefix: [u8], part: [u8]) -> Bool {
   }
 }
 
-proof fn ends_with_itself(prefix: [u8]) {
-  claim ends_like(prefix, prefix)
-
-  prove every key: Text {
-    if key.bytes.starts_with(prefix) { not key.bytes.less(prefix) }
-  } by {
-    prefix_comes_first(prefix, key)
-  }
-}
-
 // Taking off the last character either finds the end, or leaves a shorter part with the same one.
 proof fn steps_back(prefix: [u8], stem: Str, last: Char) {
   spec part = stem.bytes + utf8_of(Int(last))
@@ -103,8 +93,13 @@ proof fn compares_by_char(stem: [u8], code: Int, key: [u8]) {
     utf8_match(key, stem, 0)
     starts_with_a_char(rest)
     spec tail = rest[utf8_of(found).size..]
-    if found < code { encoding_keeps_order(found, tail, code, []) }
-    if found > code { encoding_keeps_order(code, [], found, tail) }
+
+    // UTF-8 sorts characters by their codes, whatever follows them.
+    if found < code {
+      encoding_keeps_order(found, tail, code, [])
+    } else if found > code {
+      encoding_keeps_order(code, [], found, tail)
+    }
   }
 }
 

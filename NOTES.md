@@ -11,6 +11,8 @@
 4. Finishing work for an outdated wanted value never marks the key settled.
 5. The next keys are the outstanding ones that nobody is working on. None is skipped, and no key is given to two workers at once.
 6. A call that is refused changes nothing.
+7. A prefix is taken as it's written, so a listing of "a/" covers neither "a" nor "ab/x".
+8. A key that is neither wanted nor present is remembered only for a report or a `forget` that named it, or for work in progress.
 
 # Other rules
 - Finishing work is the latest report about its key, so it replaces any that arrived while the work was in progress.

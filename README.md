@@ -69,18 +69,34 @@ A range is `KeyRange {}` for all keys, `with_prefix("a/")`, or one with ends of 
 - **The latest report wins.** The map has no clock, so don't report a listing that was taken before work in its range finished.
 - **If you only looked at a key,** report what you saw and `release` the work, since `finish` says that you wrote it.
 - **If a write may or may not have happened,** `release` the work, and then report the key afresh or `forget` it. Do that too for the key of a late worker whose `finish` is refused.
-- **Absences take memory.** One that you report is remembered until a listing or `forget_range` covers it.
+- **Absences take memory.** One that you report is remembered until a listing or `forget_range` covers it, and so is a `forget` inside a listed range. Each listed range is remembered too, and those that touch or overlap are merged.
 
 Counts take constant time. A call on one key is a few searches of sorted maps, and a page or a listing takes time only for its own keys. With a million paths as keys, an edit took 1 to 8 µs, the most when keys came in no order, and a listing about 1 µs a key.
 
 ## What's proved
-- Each key that is wanted or present is in exactly one list, the one that a fresh comparison of its two sides gives, and the counts are exact.
+- Each key that is wanted or present is in exactly one list, the one that a fresh comparison of its two sides gives. The counts are exact, and take constant time.
 - A key is judged absent only after `report_absent`, a finished removal, or a listing that covers it and leaves it out.
-- Finishing work for a value that is no longer the wanted one never settles the key, and `next` offers it again.
+- A range has just the keys between its ends, and `with_prefix` just the texts that start with the prefix. So a listing of "a/" says nothing about "ab/x".
+- Finishing work for a value that is no longer the wanted one never settles the key, and `next` offers it again. Finishing it for the wanted value leaves the key nothing to do.
 - `next` gives only outstanding keys that nobody is working on, in order, and skips none. A key has at most one worker, and work that has ended can never end a later attempt.
-- When `is_done()` is true, every wanted key was last reported with its value, and no other key is reported present.
-- Each edit changes just the keys and the side that it names. A call is refused only in the cases above, and then changes nothing.
+- When `is_done()` is true, every wanted key was last reported with its value, and no other key is reported present. If no other work is in progress, a pass that finishes each key from `next` makes it true.
+- Each edit changes just the keys and the side that it names. A call is refused only in the cases above, with the reason given there, and then changes nothing.
+- A key that is neither wanted nor present is dropped from the map, unless you reported it absent, finished its removal or gave it to `forget`. A listing or `forget_range` drops those too. Work in progress is kept until it ends.
+- No call hangs, and none that only reads can panic.
 
-The proofs are checked for Text keys and Int values. They're the claims in reconcile.stet and the laws in proved.stet.
+They're the claims in reconcile.stet and the laws in proved.stet.
 
-It's only tested that a range has the keys that its ends or its prefix say, that a refusal has the right reason, that remembered absences are freed, that a map of a million keys stays fast (test/million_keys.stet), and that other types of key and value work. The whole map is also tested against a plain model, and with several workers at once.
+### Where the proofs stop
+- They're checked for Text keys and Int values. A value that isn't equal to itself, such as a NaN, never settles, so a map that wants one is never done.
+- They're about what you report. They can't show that a report is true or recent, or that a `Work` goes back to the map that it came from.
+- They assume the claims of Stet's own libraries, and its model of what a step costs.
+- They cover the edits that return or are refused. An edit checks at run time that its counts of keys and attempts don't overflow, and would panic if one did. No proof rules out a `panic` that's added later.
+
+### What's only tested
+- The words of each refusal's message.
+- That listed ranges are merged, and that forgotten ones are freed.
+- That no call on a key, a page or a small range scans the map (test/no_scans.stet), and that a million keys go through in time (test/million_keys.stet). The times above were measured by hand.
+- That other types of key and value work.
+- That the example above prints what it says, and that a user can't edit a `Work` (test/as_a_user.sh).
+
+The whole map is also tested against a plain model, and with several workers at once.

@@ -74,7 +74,7 @@ A range is `KeyRange {}` for all keys, `with_prefix("a/")`, or one with ends of 
 Counts take constant time. A call on one key is a few searches of sorted maps, and a page or a listing takes time only for its own keys. With a million paths as keys, an edit took 1 to 8 µs, the most when keys came in no order, and a listing about 1 µs a key.
 
 ## What's proved
-- Each key that is wanted or present is in exactly one list, the one that a fresh comparison of its two sides gives. The counts are exact, and take constant time.
+- Each key that is wanted or present is in exactly one list, the one that a fresh comparison of its two sides gives, and the counts are exact.
 - A key is judged absent only after `report_absent`, a finished removal, or a listing that covers it and leaves it out.
 - A range has just the keys between its ends, and `with_prefix` just the texts that start with the prefix. So a listing of "a/" says nothing about "ab/x".
 - Finishing work for a value that is no longer the wanted one never settles the key, and `next` offers it again. Finishing it for the wanted value leaves the key nothing to do.
@@ -89,13 +89,13 @@ They're the claims in reconcile.stet and the laws in proved.stet.
 ### Where the proofs stop
 - They're checked for Text keys and Int values. A value that isn't equal to itself, such as a NaN, never settles, so a map that wants one is never done.
 - They're about what you report. They can't show that a report is true or recent, or that a `Work` goes back to the map that it came from.
-- They assume the claims of Stet's own libraries, and its model of what a step costs.
+- They assume the claims of Stet's own libraries.
 - They cover the edits that return or are refused. An edit checks at run time that its counts of keys and attempts don't overflow, and would panic if one did. No proof rules out a `panic` that's added later.
 
 ### What's only tested
 - The words of each refusal's message.
 - That listed ranges are merged, and that forgotten ones are freed.
-- That no call on a key, a page or a small range scans the map (test/no_scans.stet), and that a million keys go through in time (test/million_keys.stet). The times above were measured by hand.
+- That no count, and no call on a key, a page or a small range, scans the map (test/no_scans.stet), and that a million keys go through in time (test/million_keys.stet). The times above were measured by hand.
 - That other types of key and value work.
 - That the example above prints what it says, and that a user can't edit a `Work` (test/as_a_user.sh).
 

@@ -5,7 +5,6 @@ pub module
 
 must only panic explicitly
 
-import cost
 import sorted { SortedMap }
 import ./comparison { compare, is_outstanding }
 import ./key_list { KeyList, is_page, spans }
@@ -114,11 +113,7 @@ pub fn WantedMap.status(self, key: K) -> Status? {
 }
 
 // Returns how many keys have a status, in constant time.
-pub fn WantedMap.count(self, status: Status) -> Size {
-  claim cost.steps() == 0
-
-  @lists.list(status).size()
-}
+pub fn WantedMap.count(self, status: Status) -> Size { @lists.list(status).size() }
 
 // Returns the keys that have a status, in ascending order. To read them a page at a time, give a
 // limit, and pass each page's last key as the next one's `after`.
@@ -154,23 +149,14 @@ pub fn WantedMap.next(self, limit: Size, after: K? = none) -> List<K> {
 }
 
 // Returns how many keys `next` has to give, in constant time.
-pub fn WantedMap.ready_count(self) -> Size {
-  claim cost.steps() == 0
-
-  @ready.size()
-}
+pub fn WantedMap.ready_count(self) -> Size { @ready.size() }
 
 // Returns how many keys are being worked on, in constant time.
-pub fn WantedMap.work_count(self) -> Size {
-  claim cost.steps() == 0
-
-  @started.size
-}
+pub fn WantedMap.work_count(self) -> Size { @started.size }
 
 // Whether no key is outstanding, and no work is in progress that could still change one.
 pub fn WantedMap.is_done(self) -> Bool {
   claim result == every key: K { not is_outstanding(@status(key)) and @work_on(key) is none }
-  claim cost.steps() == 0
 
   prove if @started.size > 0 { @work_on(@started.entries()[0].key) is not none }
   @ready_count() == 0 and @work_count() == 0

@@ -13,6 +13,7 @@ type Rack = WantedMap<Int, Int>
 // Each of these leaves the map as it found it.
 type Probe =
   | read_key
+  | read_counts
   | read_page
   | read_next
   | want_and_unwant
@@ -60,6 +61,10 @@ fn run(probe: Probe, edit rack: Rack, base: Int) {
     :read_key => {
       check(rack.status(base + missing) == :missing and rack.wanted(base + missing) == 1)
       check(rack.observed(base + spare) is :unknown and rack.work_on(base + started) is not none)
+    }
+    :read_counts => {
+      for status in Status.all { check(rack.count(status) >= small_size) }
+      check(rack.ready_count() == 4 * rack.work_count() and not rack.is_done())
     }
     :read_page => for status in Status.all { check(rack.keys(status, 1, base - 1).size == 1) }
     :read_next => check(rack.next(1, base) == [base + different] and rack.next(1) == [different])

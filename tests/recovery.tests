@@ -1,0 +1,95 @@
+// Follows the README's advice on what to do when things go wrong, and checks that the device really
+// is as wanted whenever the map is done. If that advice changes, change it here too.
+
+import reconcile { KeyRange, WantedMap, Work }
+
+// With so few keys and workers, they often meet.
+type SmallKey = Int where 0 <= it < 2
+type WorkerId = Int where 0 <= it < 2
+
+// A worker can't tell the two timeouts apart.
+type Outcome = written | rejected | timed_out_before_write | timed_out_after_write
+
+type Worker =
+  | idle
+  | about_to_write(Work<Int, Bool>)
+  | has_written(Work<Int, Bool>)
+  | in_doubt(Work<Int, Bool>)
+
+type Site {
+  map: WantedMap<Int, Bool> = WantedMap.new(),
+  device: [Bool?; 2] = [none, none],
+  workers: [Worker; 2] = [:idle, :idle],
+  is_in_reach: Bool = true,
+}
+
+fn Site.lose_contact(edit self) {
+  @is_in_reach = false
+  @map.forget_range(KeyRange {})
+}
+
+fn Site.regain_contact(edit self) { @is_in_reach = true }
+
+// Moves a worker on by one stage. The outcome counts only if that stage is its write.
+fn Site.advance(edit self, id: WorkerId, outcome: Outcome = :written) {
+  if not @is_in_reach { return }
+  @workers[id] = match replace(edit @workers[id], :idle) {
+    :idle => if @map.next(1) is [key] { :about_to_write(@map.start(key)) } else { :idle }
+    :about_to_write(work) => @write(work, outcome)
+    :has_written(work) => {
+      @map.finish(work)
+      :idle
+    }
+    :in_doubt(work) => {
+      @map.release(work)
+      @map.forget(work.key)
+      :idle
+    }
+  }
+}
+
+fn Site.write(edit self, work: Work<Int, Bool>, outcome: Outcome) -> Worker {
+  if outcome is :written | :timed_out_after_write { @device[work.key] = work.wanted }
+  match outcome {
+    :written => :has_written(work)
+    :timed_out_before_write | :timed_out_after_write => :in_doubt(work)
+    :rejected => {
+      @map.release(work)
+      :idle
+    }
+  }
+}
+
+fn Site.wishes(self) -> [Bool?; 2] { [@map.wanted(0), @map.wanted(1)] }
+
+// Lets the workers run, with nothing more going wrong, until they have nothing to do.
+fn Site.run_until_done(edit self) {
+  if not @is_in_reach { @regain_contact() }
+  while not @map.is_done() {
+    for id in 0..2 { @advance(id) }
+  }
+}
+
+fn settled_site() -> Site {
+  var site = Site {}
+  site.map.want(0, true)
+  site.run_until_done()
+  site
+}
+
+test "a removal that timed out isn't lost" {
+  var site = settled_site()
+  site.map.unwant(0)
+  site.advance(0)
+  site.advance(0, :timed_out_before_write)
+  site.run_until_done()
+  expect site.device == site.wishes()
+}
+
+test "a key that is unwanted while its device is out of reach is still removed" {
+  var site = settled_site()
+  site.lose_contact()
+  site.map.unwant(0)
+  site.run_until_done()
+  expect site.device == site.wishes()
+}

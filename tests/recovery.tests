@@ -93,3 +93,32 @@ test "a key that is unwanted while its device is out of reach is still removed" 
   site.run_until_done()
   expect site.device == site.wishes()
 }
+
+type Event =
+  | want(SmallKey, Bool)
+  | unwant(SmallKey)
+  | advance(WorkerId, Outcome)
+  | advance_twice(WorkerId, Outcome)
+  | toggle_contact
+
+fn Site.apply(edit self, event: Event) {
+  match event {
+    :want(key, value) => @map.want(key, value)
+    :unwant(key) => @map.unwant(key)
+    :advance(id, outcome) => @advance(id, outcome)
+    :advance_twice(id, outcome) => for _ in 0..2 { @advance(id, outcome) }
+    :toggle_contact => if @is_in_reach { @lose_contact() } else { @regain_contact() }
+  }
+}
+
+test "whatever goes wrong, the map is done only when the device is as wanted" (
+  events: List<Event>,
+) {
+  var site = settled_site()
+  for event in events {
+    site.apply(event)
+    var later = copy site
+    later.run_until_done()
+    expect later.device == later.wishes()
+  }
+}

@@ -26,7 +26,7 @@ fn main() {
   Console.print("{lamps.count(:settled)} settled, done: {lamps.is_done()}")
 }
 
-// Stands in for a call to the device, and says whether it worked.
+// Stands in for a call to the device. False means that it's known to have changed nothing.
 fn send(lamp: Str, level: Int?) -> Bool {
   Console.print(if level is some(percent) { "set {lamp} to {percent}" } else { "remove {lamp}" })
   true
@@ -68,7 +68,9 @@ A range is `KeyRange {}` for all keys, `with_prefix("a/")`, or one with ends of 
 
 - **The latest report wins.** The map has no clock, so don't report a listing that was taken before work in its range finished.
 - **If you only looked at a key,** report what you saw and `release` the work, since `finish` says that you wrote it.
-- **If a write may or may not have happened,** `release` the work, and then report the key afresh or `forget` it. Do that too for the key of a late worker whose `finish` is refused.
+- **If a write may or may not have happened,** as after a timeout, keep the work until you can look at the key. Then report what you saw, and `release` it.
+- **If a late worker's `finish` is refused,** report its key afresh.
+- **After you forget keys, report them again before you trust `is_done()`.** A forgotten key that isn't wanted, then or later, has no status. So `next` won't offer its removal until a report shows that it's still there.
 - **Absences take memory.** One that you report is remembered until a listing or `forget_range` covers it, and so is a `forget` inside a listed range. Each listed range is remembered too, and those that touch or overlap are merged.
 
 Counts take constant time. A call on one key is a few searches of sorted maps, and a page or a listing takes time only for its own keys. With a million paths as keys, an edit took 1 to 8 µs, the most when keys came in no order, and a listing about 1 µs a key.

@@ -211,7 +211,8 @@ pub fn WantedMap.report_absent(edit self, key: K) {
   @set_observed(key, :absent)
 }
 
-// Withdraws what was reported about a key, such as after a write that may or may not have happened.
+// Withdraws what was reported about a key. Until the next report it can't be surplus, so `next`
+// won't offer its removal, and `is_done` won't wait for that.
 pub fn WantedMap.forget(edit self, key: K) {
   claim @has_set_observed(old self, key, :unknown)
 
@@ -269,7 +270,8 @@ pub fn WantedMap.report_listing(edit self, range: KeyRange<K>, listing: Map<K, V
   }
 }
 
-// Withdraws all that was reported about a range, such as when a device has been out of reach.
+// Withdraws all that was reported about a range, such as when a device has been out of reach. List
+// the range again afterward, since only a report can show which of its keys are surplus.
 pub fn WantedMap.forget_range(edit self, range: KeyRange<K>) {
   claim every key: K {
     if range.has(key) {
@@ -334,7 +336,8 @@ pub fn WantedMap.finish(edit self, work: Work<K, V>) fails WorkRefusal {
   if work.wanted is some(value) { @report(work.key, value) } else { @report_absent(work.key) }
 }
 
-// Ends the work without reporting anything about its key.
+// Ends the work without reporting anything, so the key's last report stands. If the work may have
+// changed the key, report it first.
 pub fn WantedMap.release(edit self, work: Work<K, V>) fails WorkRefusal {
   claim succeeds == (old self).is_in_progress(work)
   claim if fails { fails :already_ended and identical(self, old self) }

@@ -28,7 +28,19 @@ fn Site.lose_contact(edit self) {
   @map.forget_range(KeyRange {})
 }
 
-fn Site.regain_contact(edit self) { @is_in_reach = true }
+fn Site.regain_contact(edit self) {
+  @is_in_reach = true
+  var listing = Map<Int, Bool>()
+  for key, held in @device {
+    if held is some(value) { listing[key] = value }
+  }
+
+  @map.report_listing(KeyRange {}, listing)
+}
+
+fn Site.look_at(edit self, key: Int) {
+  if @device[key] is some(value) { @map.report(key, value) } else { @map.report_absent(key) }
+}
 
 // Moves a worker on by one stage. The outcome counts only if that stage is its write.
 fn Site.advance(edit self, id: WorkerId, outcome: Outcome = :written) {
@@ -41,8 +53,8 @@ fn Site.advance(edit self, id: WorkerId, outcome: Outcome = :written) {
       :idle
     }
     :in_doubt(work) => {
+      @look_at(work.key)
       @map.release(work)
-      @map.forget(work.key)
       :idle
     }
   }

@@ -15,6 +15,7 @@ type Worker =
   | about_to_write(Work<Int, Bool>)
   | has_written(Work<Int, Bool>)
   | in_doubt(Work<Int, Bool>)
+  | late(Int)  // It may have written this key, and has found that its work had ended.
 
 type Site {
   map: WantedMap<Int, Bool> = WantedMap.new(),
@@ -42,19 +43,31 @@ fn Site.look_at(edit self, key: Int) {
   if @device[key] is some(value) { @map.report(key, value) } else { @map.report_absent(key) }
 }
 
+// Takes the key's worker to be lost, though it's only slow.
+fn Site.give_up_on(edit self, key: Int) {
+  if @map.work_on(key) is some(work) { @map.release(work) }
+}
+
 // Moves a worker on by one stage. The outcome counts only if that stage is its write.
 fn Site.advance(edit self, id: WorkerId, outcome: Outcome = :written) {
-  if not @is_in_reach { return }
-  @workers[id] = match replace(edit @workers[id], :idle) {
+  if @is_in_reach { @workers[id] = @next_stage(@workers[id], outcome) }
+}
+
+fn Site.next_stage(edit self, worker: Worker, outcome: Outcome) -> Worker {
+  match worker {
     :idle => if @map.next(1) is [key] { :about_to_write(@map.start(key)) } else { :idle }
     :about_to_write(work) => @write(work, outcome)
     :has_written(work) => {
-      @map.finish(work)
+      @map.finish(work) catch :already_ended { return :late(work.key) }
       :idle
     }
     :in_doubt(work) => {
       @look_at(work.key)
-      @map.release(work)
+      @map.release(work) catch :already_ended { return :late(work.key) }
+      :idle
+    }
+    :late(key) => {
+      @look_at(key)
       :idle
     }
   }
@@ -66,7 +79,7 @@ fn Site.write(edit self, work: Work<Int, Bool>, outcome: Outcome) -> Worker {
     :written => :has_written(work)
     :timed_out_before_write | :timed_out_after_write => :in_doubt(work)
     :rejected => {
-      @map.release(work)
+      @map.release(work) catch :already_ended {}  // It wrote nothing, so being late does no harm.
       :idle
     }
   }
@@ -77,7 +90,7 @@ fn Site.wishes(self) -> [Bool?; 2] { [@map.wanted(0), @map.wanted(1)] }
 // Lets the workers run, with nothing more going wrong, until they have nothing to do.
 fn Site.run_until_done(edit self) {
   if not @is_in_reach { @regain_contact() }
-  while not @map.is_done() {
+  while not @map.is_done() or @workers.any(worker => worker is not :idle) {
     for id in 0..2 { @advance(id) }
   }
 }
@@ -102,6 +115,18 @@ test "a key that is unwanted while its device is out of reach is still removed" 
   var site = settled_site()
   site.lose_contact()
   site.map.unwant(0)
+  site.run_until_done()
+  expect site.device == site.wishes()
+}
+
+test "a late write of an old value is undone, even if it lands during its successor's work" {
+  var site = Site {}
+  site.map.want(0, true)
+  site.advance(0)
+  site.give_up_on(0)
+  site.map.want(0, false)
+  for _ in 0..2 { site.advance(1) }  // The successor starts and writes.
+  for _ in 0..3 { site.advance(0) }  // The late worker writes over that, is refused, and recovers.
   site.run_until_done()
   expect site.device == site.wishes()
 }

@@ -85,14 +85,18 @@ fn Site.write(edit self, work: Work<Int, Bool>, outcome: Outcome) -> Worker {
   }
 }
 
-fn Site.wishes(self) -> [Bool?; 2] { [@map.wanted(0), @map.wanted(1)] }
-
 // Lets the workers run, with nothing more going wrong, until they have nothing to do.
 fn Site.run_until_done(edit self) {
   if not @is_in_reach { @regain_contact() }
   while not @map.is_done() or @workers.any(worker => worker is not :idle) {
     for id in 0..2 { @advance(id) }
   }
+}
+
+fn Site.expect_to_end_as_wanted(self) {
+  var later = copy self
+  later.run_until_done()
+  expect later.device == [@map.wanted(0), @map.wanted(1)]
 }
 
 fn settled_site() -> Site {
@@ -107,16 +111,14 @@ test "a removal that timed out isn't lost" {
   site.map.unwant(0)
   site.advance(0)
   site.advance(0, :timed_out_before_write)
-  site.run_until_done()
-  expect site.device == site.wishes()
+  site.expect_to_end_as_wanted()
 }
 
 test "a key that is unwanted while its device is out of reach is still removed" {
   var site = settled_site()
   site.lose_contact()
   site.map.unwant(0)
-  site.run_until_done()
-  expect site.device == site.wishes()
+  site.expect_to_end_as_wanted()
 }
 
 test "a late write of an old value is undone, even if it lands during its successor's work" {
@@ -127,8 +129,7 @@ test "a late write of an old value is undone, even if it lands during its succes
   site.map.want(0, false)
   for _ in 0..2 { site.advance(1) }  // The successor starts and writes.
   for _ in 0..3 { site.advance(0) }  // The late worker writes over that, is refused, and recovers.
-  site.run_until_done()
-  expect site.device == site.wishes()
+  site.expect_to_end_as_wanted()
 }
 
 type Event =
@@ -136,6 +137,7 @@ type Event =
   | unwant(SmallKey)
   | advance(WorkerId, Outcome)
   | advance_twice(WorkerId, Outcome)
+  | give_up_on(SmallKey)
   | toggle_contact
 
 fn Site.apply(edit self, event: Event) {
@@ -144,6 +146,7 @@ fn Site.apply(edit self, event: Event) {
     :unwant(key) => @map.unwant(key)
     :advance(id, outcome) => @advance(id, outcome)
     :advance_twice(id, outcome) => for _ in 0..2 { @advance(id, outcome) }
+    :give_up_on(key) => @give_up_on(key)
     :toggle_contact => if @is_in_reach { @lose_contact() } else { @regain_contact() }
   }
 }
@@ -154,8 +157,50 @@ test "whatever goes wrong, the map is done only when the device is as wanted" (
   var site = settled_site()
   for event in events {
     site.apply(event)
-    var later = copy site
-    later.run_until_done()
-    expect later.device == later.wishes()
+    site.expect_to_end_as_wanted()
+  }
+}
+
+// Tells apart any two sites that could behave differently at key 0. The ids of attempts are left
+// out, or there would be no end to them.
+fn Site.fingerprint(self) -> Text {
+  workers = @workers.map(worker => match worker {
+    :idle => "idle"
+    :about_to_write(work) => "about to write {@describe(work)}"
+    :has_written(work) => "has written {@describe(work)}"
+    :in_doubt(work) => "in doubt about {@describe(work)}"
+    :late(_) => "late"
+  })
+
+  "{(@map.wanted(0), @map.observed(0), @map.work_count(), @device[0], @is_in_reach, workers)}"
+}
+
+fn Site.describe(self, work: Work<Int, Bool>) -> Text {
+  var map = copy @map
+  map.release(work) catch _ { return "{[work.wanted]}, ended" }
+  "{[work.wanted]}, in progress"
+}
+
+// A late write takes more events in just the right order than a generated list tends to have.
+test "every state that two workers can get one key into ends with the device as wanted" {
+  var events: List<Event> = [
+    :want(0, true),
+    :want(0, false),
+    :unwant(0),
+    :give_up_on(0),
+    :toggle_contact,
+  ]
+  for outcome in Outcome.all { events.append([:advance(0, outcome), :advance(1, outcome)]) }
+
+  var seen = Set<Text>(), waiting: List<Site> = [Site {}]
+  while waiting.pop() is some(site) {
+    for event in events {
+      var next = copy site
+      next.apply(event)
+      if seen.add(next.fingerprint()) {
+        next.expect_to_end_as_wanted()
+        waiting.push(next)
+      }
+    }
   }
 }

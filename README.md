@@ -69,7 +69,7 @@ A range is `KeyRange {}` for all keys, `with_prefix("a/")`, or one with ends of 
 - **The latest report wins.** The map has no clock, so don't report a listing that was taken before work in its range finished.
 - **If you only looked at a key,** report what you saw and `release` the work, since `finish` says that you wrote it.
 - **If a write may or may not have happened,** as after a timeout, keep the work until you can look at the key. Then report what you saw, and `release` it.
-- **If a late worker's `finish` is refused,** report its key afresh.
+- **If a worker that you gave up on may have written after all,** its `finish` or `release` is refused, and the map knows nothing of that write. Look at the key and report it once no work is in progress on it, since a successor's `finish` would replace your report.
 - **After you forget keys, report them again before you trust `is_done()`.** A forgotten key that isn't wanted, then or later, has no status. So `next` won't offer its removal until a report shows that it's still there.
 - **Absences take memory.** One that you report is remembered until a listing or `forget_range` covers it, and so is a `forget` inside a listed range. Each listed range is remembered too, and those that touch or overlap are merged.
 

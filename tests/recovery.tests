@@ -67,6 +67,7 @@ fn Site.next_stage(edit self, worker: Worker, outcome: Outcome) -> Worker {
       :idle
     }
     :late(key) => {
+      if @map.work_on(key) is not none { return worker }
       @look_at(key)
       :idle
     }

@@ -92,12 +92,13 @@ They're the claims in reconcile.stet and the laws in proved.stet.
 - They're checked for Text keys and Int values. A value that isn't equal to itself, such as a NaN, never settles, so a map that wants one is never done.
 - They're about what you report. They can't show that a report is true or recent, or that a `Work` goes back to the map that it came from.
 - They assume the claims of Stet's own libraries.
-- They cover the edits that return or are refused. An edit checks at run time that its counts of keys and attempts don't overflow, and would panic if one did. No proof rules out a `panic` that's added later.
+- They cover the edits that return or are refused. An edit checks at run time that its counts of keys and attempts don't overflow, and would panic if one did.
 
 ### What's only tested
 - The words of each refusal's message.
 - That listed ranges are merged, and that forgotten ones are freed.
 - That no count, and no call on a key, a page or a small range, scans the map (test/no_scans.stet), and that a million keys go through in time (test/million_keys.stet). The times above were measured by hand.
+- That an edit can't panic anywhere else. test/no_panics.sh checks the compiler's list of the places that can.
 - That other types of key and value work.
 - That the example above prints what it says, and that a user can't edit a `Work` (test/as_a_user.sh).
 

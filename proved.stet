@@ -1,6 +1,9 @@
 // Laws about any series of calls, in the words of the spec. Each function makes the real calls, and
 // is only here for its proof.
 
+// The calls here take any arguments, so this refuses a `require` that a user could break.
+must only panic explicitly
+
 import ./reconcile { KeyRange, Status, WantedMap, Work, with_prefix }
 
 pub type Files = WantedMap<Text, Int>
@@ -172,7 +175,7 @@ pub fn is_never_stuck(files: Files) -> Bool {
 }
 
 // No edit hangs. It can't also be claimed never to panic, since its counts of keys and attempts
-// have no limit but their types'.
+// have no limit but their types'. test/no_panics.sh checks that nothing else can.
 pub fn every_edit_ends(edit files: Files, call: Call) {
   claim terminates
 

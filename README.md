@@ -71,9 +71,10 @@ A range is `KeyRange {}` for all keys, `with_prefix("a/")`, or one with ends of 
 - **If a write may or may not have happened,** as after a timeout, keep the work until you can look at the key. Then report what you saw, and `release` it.
 - **If a worker that you gave up on may have written after all,** its `finish` or `release` is refused, and the map knows nothing of that write. Look at the key and report it once no work is in progress on it, since a successor's `finish` would replace your report.
 - **After you forget keys, report them again before you trust `is_done()`.** A forgotten key that isn't wanted, then or later, has no status. So `next` won't offer its removal until a report shows that it's still there.
-- **Absences take memory.** One that you report is remembered until a listing or `forget_range` covers it, and so is a `forget` inside a listed range. Each listed range is remembered too, and those that touch or overlap are merged.
+- **Give a `Work` back only to its own map.** Another map, a new one or a restored copy may take it for its own attempt at that key. To start afresh while workers are running, keep the map and call `forget_range(KeyRange {})`.
+- **Absences take memory.** Outside a listed range, a reported absence or a finished removal is remembered until a listing or `forget_range` covers it. So is whatever you forget inside one. Each listed range is remembered too, and those that overlap or meet at the same key are merged. So start a page at `:excluded(9)` if the last ended at `:included(9)`, since `:included(10)` wouldn't be merged with it.
 
-Counts take constant time. A call on one key is a few searches of sorted maps, and a page or a listing takes time only for its own keys. With a million paths as keys, an edit took 1 to 8 µs, the most when keys came in no order, and a listing about 1 µs a key.
+Counts take constant time. A call on one key is a few searches of sorted maps. A page takes time only for its own keys, and a listing for its own and for what the map holds in its range. With a million paths as keys, an edit took 1 to 8 µs, the most when keys came in no order, and a listing about 1 µs a key.
 
 ## What's proved
 - Each key that is wanted or present is in exactly one list, the one that a fresh comparison of its two sides gives, and the counts are exact.
@@ -99,6 +100,7 @@ They're the claims in reconcile.stet and the laws in proved.stet.
 - That listed ranges are merged, and that forgotten ones are freed.
 - That no count, and no call on a key, a page or a small range, scans the map (test/no_scans.stet), and that a million keys go through in time (test/million_keys.stet). The times above were measured by hand.
 - That an edit can't panic anywhere else. test/no_panics.sh checks the compiler's list of the places that can.
+- That the advice on timeouts, late workers and forgotten keys leaves a device as wanted (tests/recovery.tests). There, each look at the device is reported before anything else happens.
 - That other types of key and value work.
 - That the example above prints what it says, and that a user can't edit a `Work` (test/as_a_user.sh).
 

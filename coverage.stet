@@ -9,7 +9,7 @@ import ./key_range { Bound, KeyRange }
 type Cut<K> = (K, Bool)
 
 // Each cut says whether the keys from there to the next cut are covered. Neighbors always differ,
-// so listings that touch or overlap take no more room than one.
+// so listings that overlap or meet at a cut take no more room than one.
 pub type Coverage<K: Key + Ordered + Copy + Owned> {
   starts_covered: Bool,
   cuts: SortedMap<Cut<K>, Bool>,

@@ -1,4 +1,7 @@
 # Open questions about the spec
+- **Should a forgotten key that isn't wanted still be removed?** Not until a report shows that it's there, so the map can be done while the device still has it. It could instead stay outstanding, as `unknown`. But then the map would ask for a deletion on the strength of a withdrawn report, and there'd be no way to stop managing a key.
+- **Should a `Work` be tied to its map?** It isn't, so another map, a new one or a copy may take it for its own attempt at the same key, and settle a key that was never written. To refuse it, `new` would need an id from the caller, or a grant of Random.
+- **Should reports be ordered by when they were seen?** They count in the order that they arrive, and finishing work is one. So an old listing can settle a key that has changed since, and a `finish` replaces any report that arrived during its work. Instead, a caller could take a token before each look, and the map could ignore what it says of keys that have changed since.
 - **What is a wanted key before anything has been reported about it?** It can't be missing, since nobody has said that it's absent. So there is a fifth status, `unknown`, which counts as outstanding.
 - **Does a key that is neither wanted nor seen have a status?** No. There's no end to such keys, so they are in no list and no count. A surplus key leaves the map when it's removed, and doesn't become settled.
 - **Is "being worked on" a status?** No, since a status has to match a comparison of the two sides. It's a separate mark, and a marked key stays in its status list.
@@ -15,10 +18,7 @@
 8. A key that is neither wanted nor present is remembered only for a report or a `forget` that named it, or for work in progress.
 
 # Other rules
-- Finishing work is the latest report about its key, so it replaces any that arrived while the work was in progress.
 - Work stays in progress until it's finished or released, even if its key settles or leaves the map meanwhile.
-- A key that is both unwanted and unknown has no status, even if it was once wanted or surplus. Only a report can make it surplus.
 - A range whose ends are the wrong way around has no keys, and isn't an error.
 - A value that isn't equal to itself, such as a NaN, never settles.
-- A `Work` isn't tied to its map. Another map, or a copy, may take it for its own attempt at the same key.
 - While a key is being worked on, `start` fails with `:already_started`, even if the key has nothing left to do.

@@ -1,5 +1,5 @@
 // Follows the README's advice on what to do when things go wrong, and checks that the device really
-// is as wanted whenever the map is done. If that advice changes, change it here too.
+// is as wanted once the map is done and the workers are idle. Keep it in step with that advice.
 
 import reconcile { KeyRange, WantedMap, Work }
 
@@ -152,9 +152,7 @@ fn Site.apply(edit self, event: Event) {
   }
 }
 
-test "whatever goes wrong, the map is done only when the device is as wanted" (
-  events: List<Event>,
-) {
+test "whatever goes wrong, the device ends up as wanted" (events: List<Event>) {
   var site = settled_site()
   for event in events {
     site.apply(event)

@@ -51,6 +51,7 @@ Every status but `:settled` is *outstanding*. A key can be any type that has `<`
 ## Calls
 | Call | What it does |
 |-|-|
+| `new(name)`, `name()` | Makes an empty map, or reads its name. The name is any text, and is `""` if you leave it out. It never changes, and a copy of the map has it too. |
 | `want(key, value)`, `unwant(key)` | Edits the wanted side. |
 | `report(key, value)`, `report_absent(key)` | Reports one key. |
 | `report_listing(range, listing)` | Reports all that exists in a range. The range's other keys are absent, even those that you only want later. It fails with `OutsideRange` if a listed key isn't in the range. |
@@ -58,7 +59,7 @@ Every status but `:settled` is *outstanding*. A key can be any type that has `<`
 | `status(key)`, `wanted(key)`, `observed(key)` | Reads one key. |
 | `keys(status, limit, after)`, `count(status)` | Reads a status list in key order, or its size. `limit` and `after` are optional. |
 | `next(limit, after)`, `ready_count()` | The same, for the outstanding keys that nobody is working on. Only `after` is optional. |
-| `start(key)` | Marks a key as being worked on, and returns a `Work` with its `key`, its `status` and the `wanted` value, which is none for a removal. It fails with `:already_started` or `:nothing_to_do`. |
+| `start(key)` | Marks a key as being worked on, and returns a `Work` with its `key`, its `status`, its `map_name` and the `wanted` value, which is none for a removal. It fails with `:already_started` or `:nothing_to_do`. |
 | `finish(work)` | Ends the work, and reports that the key is now as `work.wanted` says. |
 | `release(work)` | Ends the work, and reports nothing. Both fail with `:already_ended` if it has ended. |
 | `work_on(key)`, `all_work()`, `work_count()` | Reads the work in progress, so that you can release that of a lost worker. |

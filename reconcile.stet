@@ -18,6 +18,7 @@ pub type Bound<K> = key_range.Bound<K>
 pub type KeyRange<K: Key + Ordered + Copy + Owned> = key_range.KeyRange<K>
 
 pub type WantedMap<K: Key + Ordered + Copy + Owned, V: Equal + Copy + Owned> {
+  name: Text,
   sides: Sides<K, V>,
   lists: StatusLists<K>,
   ready: KeyList<K>,  // The outstanding keys that nobody is working on.
@@ -31,8 +32,12 @@ pub type WantedMap<K: Key + Ordered + Copy + Owned, V: Equal + Copy + Owned> {
     @ready.has(key) == (is_outstanding(@sides.status(key)) and @started.value_of(key) is none)
   }
   claim every key: K {
-    if @started.value_of(key) is some(work) { work.key == key and work.id < @next_work_id }
+    if @started.value_of(key) is some(work) {
+      work.key == key and work.id < @next_work_id and work.map_name == @name
+    }
   }
+
+  claim every pub method { @name() == (old self).name() }
 
   // Each side, and the work in progress, is changed only by the calls that are meant to.
   claim every pub method except [want, unwant] { @wants_the_same_as(old self) }
@@ -61,6 +66,7 @@ pub type Work<K: Key + Ordered + Copy + Owned, V: Equal + Copy + Owned> {
   // What to write, as of the start. None means that the key is to be removed.
   pub readonly wanted: V?,
   pub readonly status: Status,  // The key's status at the start.
+  pub readonly map_name: Text,
   id: Int,
 }
 
@@ -85,7 +91,8 @@ OutsideRange is Shown {
 }
 
 // Returns a map in which nothing is wanted and nothing is known.
-pub fn WantedMap.new() -> WantedMap<K, V> {
+pub fn WantedMap.new(name: Str = "") -> WantedMap<K, V> {
+  claim result.name() == name
   claim every key: K {
     result.wanted(key) is none and result.observed(key) is :unknown and result.work_on(key) is none
   }
@@ -93,6 +100,7 @@ pub fn WantedMap.new() -> WantedMap<K, V> {
   claim result.has_no_needless_row()
 
   WantedMap {
+    name,
     sides: Sides.new(),
     lists: StatusLists.new(),
     ready: KeyList.new(),
@@ -100,6 +108,8 @@ pub fn WantedMap.new() -> WantedMap<K, V> {
     next_work_id: 0,
   }
 }
+
+pub fn WantedMap.name(self) -> Text { @name }
 
 pub fn WantedMap.wanted(self, key: K) -> V? { @sides.wanted(key) }
 
@@ -163,7 +173,11 @@ pub fn WantedMap.is_done(self) -> Bool {
 }
 
 // Returns the work that is in progress on a key, so that it can be released if its worker is lost.
-pub fn WantedMap.work_on(self, key: K) -> Work<K, V>? { @started.get(key) }
+pub fn WantedMap.work_on(self, key: K) -> Work<K, V>? {
+  claim if result is some(work) { work.map_name == @name() }
+
+  @started.get(key)
+}
 
 // Returns all the work that is in progress, in ascending order of key.
 pub fn WantedMap.all_work(self) -> List<Work<K, V>> {
@@ -300,13 +314,15 @@ pub fn WantedMap.start(edit self, key: K) -> Work<K, V> fails WorkRefusal {
     result.key == key and identical(result.wanted, @wanted(key)) and @status(key) == result.status
   }
 
-  claim if succeeds { @has_set_work(old self, key, result) }
+  claim if succeeds {
+    result.map_name == @name() and @has_set_work(old self, key, result)
+  }
 
   if @started.has(key) { fail :already_started }
   status = @status(key) else fail :nothing_to_do
   if status is :settled { fail :nothing_to_do }
 
-  work = Work { key, wanted: @wanted(key), status, id: @next_work_id }
+  work = Work { key, wanted: @wanted(key), status, map_name: @name, id: @next_work_id }
   @next_work_id += 1
   _ = @started.put(key, work)
   @ready.remove(key)

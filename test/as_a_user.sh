@@ -21,8 +21,8 @@ stet run src/main.stet > printed
 readme_block 2 | diff - printed
 
 # With an edited Work, a caller could finish for a value that was never written, or end another's
-# attempt.
-for edit in 'work.wanted = 2' 'work.key = 2' 'work.id = 2'; do
+# attempt, on this map or another.
+for edit in 'work.wanted = 2' 'work.key = 2' 'work.id = 2' 'work.map_name = "b"'; do
   cat > src/main.stet <<END
 import local/reconcile { WantedMap }
 

@@ -61,7 +61,7 @@ Every status but `:settled` is *outstanding*. A key can be any type that has `<`
 | `next(limit, after)`, `ready_count()` | The same, for the outstanding keys that nobody is working on. Only `after` is optional. |
 | `start(key)` | Marks a key as being worked on, and returns a `Work` with its `key`, its `status`, its `map_name` and the `wanted` value, which is none for a removal. It fails with `:already_started` or `:nothing_to_do`. |
 | `finish(work)` | Ends the work, and reports that the key is now as `work.wanted` says. |
-| `release(work)` | Ends the work, and reports nothing. Both fail with `:already_ended` if it has ended. |
+| `release(work)` | Ends the work, and reports nothing. Both fail with `:wrong_map` if `work.map_name` isn't exactly the map's name, and otherwise with `:already_ended` if the work has ended. |
 | `work_on(key)`, `all_work()`, `work_count()` | Reads the work in progress, so that you can release that of a lost worker. |
 | `is_done()` | Says whether nothing is outstanding and no work is in progress. |
 
@@ -72,7 +72,8 @@ A range is `KeyRange {}` for all keys, `with_prefix("a/")`, or one with ends of 
 - **If a write may or may not have happened,** as after a timeout, keep the work until you can look at the key. Then report what you saw, and `release` it.
 - **If a worker that you gave up on may have written after all,** its `finish` or `release` is refused, and the map knows nothing of that write. Look at the key and report it once no work is in progress on it, since a successor's `finish` would replace your report.
 - **After you forget keys, report them again before you trust `is_done()`.** A forgotten key that isn't wanted, then or later, has no status. So `next` won't offer its removal until a report shows that it's still there.
-- **Give a `Work` back only to its own map.** Another map, a new one or a restored copy may take it for its own attempt at that key. To start afresh while workers are running, keep the map and call `forget_range(KeyRange {})`.
+- **If you have several maps, give each a name of its own,** as in `WantedMap<Text, Int>.new("lamp#1")`. They then refuse each other's work, and a shared pool of workers can send each `Work` back by its `map_name`. Maps with the same name, including copies and unnamed maps, can't be told apart. One may take another's work for its own attempt at that key, and settle a key that was never written.
+- **Give a map that is made anew a new name,** such as "lamp#2" after a reconnection, so that it refuses the old map's work. Or keep the map, and call `forget_range(KeyRange {})` to start afresh.
 - **Absences take memory.** Outside a listed range, a reported absence or a finished removal is remembered until a listing or `forget_range` covers it. So is whatever you forget inside one. Each listed range is remembered too, and those that overlap or meet at the same key are merged. So start a page at `:excluded(9)` if the last ended at `:included(9)`, since `:included(10)` wouldn't be merged with it.
 
 Counts take constant time. A call on one key is a few searches of sorted maps. A page takes time only for its own keys, and a listing for its own and for what the map holds in its range. With a million paths as keys, an edit took 1 to 8 µs, the most when keys came in no order, and a listing about 1 µs a key.

@@ -60,7 +60,7 @@ pub type WantedMap<K: Key + Ordered + Copy + Owned, V: Equal + Copy + Owned> {
     if (old self).has_no_needless_row() { @has_no_needless_row() }
   }
 
-// One attempt to settle a key. Give it back only to the map that it came from.
+// One attempt to settle a key. A map refuses it unless its name is `map_name`.
 pub type Work<K: Key + Ordered + Copy + Owned, V: Equal + Copy + Owned> {
   pub readonly key: K,
   // What to write, as of the start. None means that the key is to be removed.
@@ -70,7 +70,7 @@ pub type Work<K: Key + Ordered + Copy + Owned, V: Equal + Copy + Owned> {
   id: Int,
 }
 
-pub type WorkRefusal = nothing_to_do | already_started | already_ended
+pub type WorkRefusal = nothing_to_do | already_started | already_ended | wrong_map
 
 WorkRefusal is Shown {
   fn text(self) -> Text {
@@ -78,6 +78,7 @@ WorkRefusal is Shown {
       :nothing_to_do => "the key isn't outstanding"
       :already_started => "the key is already being worked on"
       :already_ended => "the work has already been finished or released"
+      :wrong_map => "the work belongs to another map"
     }
   }
 }
@@ -90,7 +91,8 @@ OutsideRange is Shown {
   fn text(self) -> Text { "the listing has a key that is outside its range" }
 }
 
-// Returns a map in which nothing is wanted and nothing is known.
+// Returns a map in which nothing is wanted and nothing is known. If you have several maps, or make
+// one anew, give each a name of its own, since that's all that tells their work apart.
 pub fn WantedMap.new(name: Str = "") -> WantedMap<K, V> {
   claim result.name() == name
   claim every key: K {
@@ -333,7 +335,11 @@ pub fn WantedMap.start(edit self, key: K) -> Work<K, V> fails WorkRefusal {
 // is wanted by now, the key is outstanding again.
 pub fn WantedMap.finish(edit self, work: Work<K, V>) fails WorkRefusal {
   claim succeeds == (old self).is_in_progress(work)
-  claim if fails { fails :already_ended and identical(self, old self) }
+  claim if fails {
+    if work.map_name != @name() { fails :wrong_map } else { fails :already_ended }
+  }
+
+  claim if fails { identical(self, old self) }
   claim if succeeds { @has_set_work(old self, work.key, none) and @has_ended(work) }
   claim if succeeds {
     @has_set_observed(
@@ -356,9 +362,14 @@ pub fn WantedMap.finish(edit self, work: Work<K, V>) fails WorkRefusal {
 // changed the key, report it first.
 pub fn WantedMap.release(edit self, work: Work<K, V>) fails WorkRefusal {
   claim succeeds == (old self).is_in_progress(work)
-  claim if fails { fails :already_ended and identical(self, old self) }
+  claim if fails {
+    if work.map_name != @name() { fails :wrong_map } else { fails :already_ended }
+  }
+
+  claim if fails { identical(self, old self) }
   claim if succeeds { @has_set_work(old self, work.key, none) and @has_ended(work) }
 
+  if work.map_name != @name { fail :wrong_map }
   if @started.get(work.key)?.id != work.id { fail :already_ended }
   _ = @started.remove(work.key)
   if is_outstanding(@sides.status(work.key)) { @ready.add(work.key) }
@@ -423,11 +434,11 @@ pub spec fn WantedMap.is_ready(self, key: K) -> Bool {
 }
 
 pub spec fn WantedMap.is_in_progress(self, work: Work<K, V>) -> Bool {
-  @work_on(work.key) is some(current) and current.id == work.id
+  work.map_name == @name and @work_on(work.key) is some(current) and current.id == work.id
 }
 
 pub spec fn WantedMap.has_ended(self, work: Work<K, V>) -> Bool {
-  work.id < @next_work_id and not @is_in_progress(work)
+  work.map_name == @name and work.id < @next_work_id and not @is_in_progress(work)
 }
 
 pub spec fn WantedMap.revives_no_work_of(self, was: WantedMap<K, V>) -> Bool {

@@ -5,6 +5,7 @@ test "each refusal says why" {
     "nothing_to_do: the key isn't outstanding",
     "already_started: the key is already being worked on",
     "already_ended: the work has already been finished or released",
+    "wrong_map: the work belongs to another map",
   ]
 
   expect "{OutsideRange {}}" == "the listing has a key that is outside its range"

@@ -91,10 +91,13 @@ fn Slot.forget(edit self) {
 type Attempt { key: Int, target: Value?, work: Work<Int, Value> }
 
 type Pair {
+  name: Text = "",
   map: WantedMap<Int, Value> = WantedMap.new(),
   slots: List<Slot> = List.filled(key_count, Slot {}),
   attempts: List<Attempt> = [],
 }
+
+fn Pair.named(name: Str) -> Pair { Pair { name, map: WantedMap.new(name) } }
 
 fn Pair.apply(edit self, step: Step) {
   match step {
@@ -142,6 +145,7 @@ fn Pair.start(edit self, key: Int) {
   } else {
     work = @map.start(key)
     expect work.key == key and work.wanted == slot.wanted and slot.status() == work.status
+    expect work.map_name == @name
     slot.attempt = @attempts.size
     @attempts.push(Attempt { key, target: slot.wanted, work })
   }
@@ -167,6 +171,14 @@ fn Pair.end(edit self, pick: Pick, has_succeeded: Bool) {
   }
 }
 
+// The model stays as it is, since a refusal changes nothing.
+fn Pair.expect_to_refuse(edit self, foreign: [Attempt]) {
+  for attempt in foreign {
+    expect @map.finish(attempt.work) fails :wrong_map
+    expect @map.release(attempt.work) fails :wrong_map
+  }
+}
+
 fn Pair.list(edit self, span: Span, found: [(SmallKey, Value)]) {
   var listing = Map<Int, Value>()
   for (key, value) in found { listing[key] = value }
@@ -186,6 +198,7 @@ fn Pair.keys_where(self, matches: fn(Slot) -> Bool) -> List<Int> {
 }
 
 fn Pair.expect_agreement(self, limit: Size, after: Int) {
+  expect @map.name() == @name
   for key, slot in @slots {
     expect @map.wanted(key) == slot.wanted
     expect @map.observed(key) == slot.observed()
@@ -208,6 +221,7 @@ fn Pair.expect_agreement(self, limit: Size, after: Int) {
   started = @keys_where(slot => slot.attempt is not none)
   expect @map.work_count() == started.size
   expect @map.all_work().map(work => work.key) == started
+  expect @map.all_work().all(work => work.map_name == @name)
   expect @map.is_done() == (ready.is_empty() and started.is_empty())
 }
 
@@ -220,5 +234,25 @@ test "the map agrees with a fresh comparison after every step" (
   for step in steps {
     pair.apply(step)
     pair.expect_agreement(limit, after)
+  }
+}
+
+// A step that both maps take tends to give them the same attempt at the same key.
+type Taker = first | second | both
+
+test "two maps agree with their models, though each is offered all the other's work" (
+  steps: List<(Taker, Step)>,
+  name: Text,
+  limit: SmallKey,
+  after: SmallKey,
+) {
+  var first = Pair.named(name), second = Pair.named("{name}#2")
+  for (taker, step) in steps {
+    if taker is not :second { first.apply(step) }
+    if taker is not :first { second.apply(step) }
+    first.expect_to_refuse(second.attempts)
+    second.expect_to_refuse(first.attempts)
+    first.expect_agreement(limit, after)
+    second.expect_agreement(limit, after)
   }
 }

@@ -74,6 +74,7 @@ A range is `KeyRange {}` for all keys, `with_prefix("a/")`, or one with ends of 
 - **After you forget keys, report them again before you trust `is_done()`.** A forgotten key that isn't wanted, then or later, has no status. So `next` won't offer its removal until a report shows that it's still there.
 - **If you have several maps, give each a name of its own,** as in `WantedMap<Text, Int>.new("lamp#1")`. They then refuse each other's work, and a shared pool of workers can send each `Work` back by its `map_name`. Maps with the same name, including copies and unnamed maps, can't be told apart. One may take another's work for its own attempt at that key, and settle a key that was never written.
 - **Give a map that is made anew a new name,** such as "lamp#2" after a reconnection, so that it refuses the old map's work. Or keep the map, and call `forget_range(KeyRange {})` to start afresh.
+- **If a worker of the old map may still have written to the device,** the new map knows nothing of that write, even if the old map accepted its `finish`. Wait until that worker has stopped, and the new map has no work in progress on the key. Then look at the key and report it to the new map, even if it's settled or isn't wanted there. Don't trust `is_done()` until you have.
 - **Absences take memory.** Outside a listed range, a reported absence or a finished removal is remembered until a listing or `forget_range` covers it. So is whatever you forget inside one. Each listed range is remembered too, and those that overlap or meet at the same key are merged. So start a page at `:excluded(9)` if the last ended at `:included(9)`, since `:included(10)` wouldn't be merged with it.
 
 Counts take constant time. A call on one key is a few searches of sorted maps. A page takes time only for its own keys, and a listing for its own and for what the map holds in its range. With a million paths as keys, an edit took 1 to 8 µs, the most when keys came in no order, and a listing about 1 µs a key.
@@ -102,7 +103,7 @@ They're the claims in reconcile.stet and the laws in proved.stet.
 - That listed ranges are merged, and that forgotten ones are freed.
 - That no count, and no call on a key, a page or a small range, scans the map (test/no_scans.stet), and that a million keys go through in time (test/million_keys.stet). The times above were measured by hand.
 - That an edit can't panic anywhere else. test/no_panics.sh checks the compiler's list of the places that can.
-- That the advice on timeouts, late workers and forgotten keys leaves a device as wanted (tests/recovery.tests). There, each look at the device is reported before anything else happens.
+- That the advice on timeouts, late workers, forgotten keys and maps that are made anew leaves a device as wanted (tests/recovery.tests). There, each look at the device is reported before anything else happens.
 - That other types of key and value work.
 - That the example above prints what it says, and that a user can't edit a `Work` (test/as_a_user.sh).
 

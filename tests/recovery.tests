@@ -15,10 +15,11 @@ type Worker =
   | about_to_write(Work<Int, Bool>)
   | has_written(Work<Int, Bool>)
   | in_doubt(Work<Int, Bool>)
-  | late(Int)  // It may have written this key, and has found that its work had ended.
+  | late(Int)  // It may have written this key, and its work was refused.
 
 type Site {
   map: WantedMap<Int, Bool> = WantedMap.new(),
+  replacement_count: Int = 0,
   device: [Bool?; 2] = [none, none],
   workers: [Worker; 2] = [:idle, :idle],
   is_in_reach: Bool = true,
@@ -37,6 +38,17 @@ fn Site.regain_contact(edit self) {
   }
 
   @map.report_listing(KeyRange {}, listing)
+}
+
+// Makes the map anew, while its workers carry on.
+fn Site.replace_map(edit self) {
+  @replacement_count += 1
+  previous = replace(edit @map, WantedMap.new("site#{@replacement_count}"))
+  for key in 0..2 {
+    if previous.wanted(key) is some(value) { @map.want(key, value) }
+  }
+
+  if @is_in_reach { @regain_contact() }
 }
 
 fn Site.look_at(edit self, key: Int) {
@@ -58,12 +70,12 @@ fn Site.next_stage(edit self, worker: Worker, outcome: Outcome) -> Worker {
     :idle => if @map.next(1) is [key] { :about_to_write(@map.start(key)) } else { :idle }
     :about_to_write(work) => @write(work, outcome)
     :has_written(work) => {
-      @map.finish(work) catch :already_ended { return :late(work.key) }
+      @map.finish(work) catch :already_ended | :wrong_map { return :late(work.key) }
       :idle
     }
     :in_doubt(work) => {
       @look_at(work.key)
-      @map.release(work) catch :already_ended { return :late(work.key) }
+      @map.release(work) catch :already_ended | :wrong_map { return :late(work.key) }
       :idle
     }
     :late(key) => {
@@ -80,7 +92,8 @@ fn Site.write(edit self, work: Work<Int, Bool>, outcome: Outcome) -> Worker {
     :written => :has_written(work)
     :timed_out_before_write | :timed_out_after_write => :in_doubt(work)
     :rejected => {
-      @map.release(work) catch :already_ended {}  // It wrote nothing, so being late does no harm.
+      // It wrote nothing, so being late does no harm.
+      @map.release(work) catch :already_ended | :wrong_map {}
       :idle
     }
   }
@@ -133,6 +146,17 @@ test "a late write of an old value is undone, even if it lands during its succes
   site.expect_to_end_as_wanted()
 }
 
+test "a write by a worker of the old map is undone, even if it lands during the new map's work" {
+  var site = Site {}
+  site.map.want(0, true)
+  site.advance(0)
+  site.replace_map()
+  site.map.want(0, false)
+  for _ in 0..2 { site.advance(1) }  // The new map's worker starts and writes.
+  for _ in 0..3 { site.advance(0) }  // The old map's writes over that, is refused, and recovers.
+  site.expect_to_end_as_wanted()
+}
+
 type Event =
   | want(SmallKey, Bool)
   | unwant(SmallKey)
@@ -140,6 +164,7 @@ type Event =
   | advance_twice(WorkerId, Outcome)
   | give_up_on(SmallKey)
   | toggle_contact
+  | replace_map
 
 fn Site.apply(edit self, event: Event) {
   match event {
@@ -149,6 +174,7 @@ fn Site.apply(edit self, event: Event) {
     :advance_twice(id, outcome) => for _ in 0..2 { @advance(id, outcome) }
     :give_up_on(key) => @give_up_on(key)
     :toggle_contact => if @is_in_reach { @lose_contact() } else { @regain_contact() }
+    :replace_map => @replace_map()
   }
 }
 
@@ -160,8 +186,8 @@ test "whatever goes wrong, the device ends up as wanted" (events: List<Event>) {
   }
 }
 
-// Tells apart any two sites that could behave differently at key 0. The ids of attempts are left
-// out, or there would be no end to them.
+// Tells apart any two sites that could behave differently at key 0. The ids of attempts and the
+// names of maps are left out, or there would be no end to them.
 fn Site.fingerprint(self) -> Text {
   workers = @workers.map(worker => match worker {
     :idle => "idle"
@@ -176,7 +202,7 @@ fn Site.fingerprint(self) -> Text {
 
 fn Site.describe(self, work: Work<Int, Bool>) -> Text {
   var map = copy @map
-  map.release(work) catch _ { return "{[work.wanted]}, ended" }
+  map.release(work) catch refusal { return "{[work.wanted]}, {refusal.name}" }
   "{[work.wanted]}, in progress"
 }
 
@@ -188,6 +214,7 @@ test "every state that two workers can get one key into ends with the device as 
     :unwant(0),
     :give_up_on(0),
     :toggle_contact,
+    :replace_map,
   ]
   for outcome in Outcome.all { events.append([:advance(0, outcome), :advance(1, outcome)]) }
 

@@ -77,14 +77,15 @@ A range is `KeyRange {}` for all keys, `with_prefix("a/")`, or one with ends of 
 - **If a worker of the old map may still have written to the device,** the new map knows nothing of that write, even if the old map accepted its `finish`. Wait until that worker has stopped, and the new map has no work in progress on the key. Then look at the key and report it to the new map, even if it's settled or isn't wanted there. Don't trust `is_done()` until you have.
 - **Absences take memory.** Outside a listed range, a reported absence or a finished removal is remembered until a listing or `forget_range` covers it. So is whatever you forget inside one. Each listed range is remembered too, and those that overlap or meet at the same key are merged. So start a page at `:excluded(9)` if the last ended at `:included(9)`, since `:included(10)` wouldn't be merged with it.
 
-Counts take constant time. A call on one key is a few searches of sorted maps. A page takes time only for its own keys, and a listing for its own and for what the map holds in its range. With a million paths as keys, an edit took 1 to 8 µs, the most when keys came in no order, and a listing about 1 µs a key.
+Each `Work` holds a copy of its map's name, and keys that aren't being worked on hold none. Counts take constant time. A call on one key is a few searches of sorted maps. A page takes time only for its own keys, and a listing for its own and for what the map holds in its range. With a million paths as keys, an edit took 1 to 8 µs, the most when keys came in no order, and a listing about 1 µs a key.
 
 ## What's proved
 - Each key that is wanted or present is in exactly one list, the one that a fresh comparison of its two sides gives, and the counts are exact.
-- A key is judged absent only after `report_absent`, a finished removal, or a listing that covers it and leaves it out.
+- A key is judged absent only after `report_absent`, a finished removal of the map's own, or a listing that covers it and leaves it out.
 - A range has just the keys between its ends, and `with_prefix` just the texts that start with the prefix. So a listing of "a/" says nothing about "ab/x".
 - Finishing work for a value that is no longer the wanted one never settles the key, and `next` offers it again. Finishing it for the wanted value leaves the key nothing to do.
 - `next` gives only outstanding keys that nobody is working on, in order, and skips none. A key has at most one worker, and work that has ended can never end a later attempt.
+- A map keeps the name that it was given, and all its work has that name. It refuses work from a map with another name, with `:wrong_map`, and changes nothing. It accepts its own work until that has ended, whatever other maps' work it's offered meanwhile.
 - When `is_done()` is true, every wanted key was last reported with its value, and no other key is reported present. If no other work is in progress, a pass that finishes each key from `next` makes it true.
 - Each edit changes just the keys and the side that it names. A call is refused only in the cases above, with the reason given there, and then changes nothing.
 - A key that is neither wanted nor present is dropped from the map, unless you reported it absent, finished its removal or gave it to `forget`. A listing or `forget_range` drops those too. Work in progress is kept until it ends.
@@ -94,17 +95,18 @@ They're the claims in reconcile.stet and the laws in proved.stet.
 
 ### Where the proofs stop
 - They're checked for Text keys and Int values. A value that isn't equal to itself, such as a NaN, never settles, so a map that wants one is never done.
-- They're about what you report. They can't show that a report is true or recent, or that a `Work` goes back to the map that it came from.
+- They're about what you report. They can't show that a report is true or recent.
+- A map's own work means work with its name. They can't show that you gave your maps different names.
 - They assume the claims of Stet's own libraries.
 - They cover the edits that return or are refused. An edit checks at run time that its counts of keys and attempts don't overflow, and would panic if one did.
 
 ### What's only tested
-- The words of each refusal's message.
+- The words of each refusal's message, and that a map's name is `""` if you give none.
 - That listed ranges are merged, and that forgotten ones are freed.
-- That no count, and no call on a key, a page or a small range, scans the map (test/no_scans.stet), and that a million keys go through in time (test/million_keys.stet). The times above were measured by hand.
+- That no count, and no call on a key, a page or a small range, scans the map (test/no_scans.stet), and that a million keys go through in time (test/million_keys.stet). The times above, and the memory that a name takes, were measured by hand.
 - That an edit can't panic anywhere else. test/no_panics.sh checks the compiler's list of the places that can.
 - That the advice on timeouts, late workers, forgotten keys and maps that are made anew leaves a device as wanted (tests/recovery.tests). There, each look at the device is reported before anything else happens.
 - That other types of key and value work.
 - That the example above prints what it says, and that a user can't edit a `Work` (test/as_a_user.sh).
 
-The whole map is also tested against a plain model, and with several workers at once.
+The whole map is also tested against a plain model, alone and beside a map with another name, and with several workers at once.

@@ -21,12 +21,12 @@ pub type Call =
   | release(Work<Text, Int>)
 
 // A key is judged absent only by an explicit report, or by a complete listing that covers it.
-pub fn is_absent_only_if_told(calls: [Call], key: Text) -> Files {
+pub fn is_absent_only_if_told(name: Str, calls: [Call], key: Text) -> Files {
   claim if result.observed(key) is :absent or result.status(key) == :missing {
-    any call in calls { says_absent(call, key) }
+    any call in calls { says_absent(call, name, key) }
   }
 
-  var files = Files.new()
+  var files = Files.new(name)
   for call in calls { make(edit files, call) }
 
   files
@@ -69,10 +69,10 @@ pub fn settles_only_if_current(edit files: Files, key: Text, calls: [Call]) {
 }
 
 // Until its work is finished or released, a key can't be given to a second worker, and the first
-// worker's own finish isn't refused.
+// worker's own finish isn't refused, whatever other maps' work is offered meanwhile.
 pub fn work_stays_in_progress(edit files: Files, key: Text, calls: [Call]) -> Work<Text, Int> {
   claim succeeds == (old files).is_ready(key)
-  claim if succeeds and not calls.any(call => ends_work_on(call, key)) {
+  claim if succeeds and not calls.any(call => ends_work_on(call, (old files).name(), key)) {
     not files.is_ready(key) and files.is_in_progress(result)
   }
 
@@ -80,6 +80,16 @@ pub fn work_stays_in_progress(edit files: Files, key: Text, calls: [Call]) -> Wo
   for call in calls { make(edit files, call) }
 
   work
+}
+
+// Whatever two maps hold, if their names differ, one never takes work that the other gave out, and
+// is left exactly as it was.
+pub fn refuses_foreign_work(edit files: Files, edit other: Files, key: Text, has_succeeded: Bool) {
+  claim if files.name() != other.name() { fails and identical(files, old files) }
+  claim if files.name() != other.name() and (old other).is_ready(key) { fails :wrong_map }
+
+  work = other.start(key)
+  if has_succeeded { files.finish(work) } else { files.release(work) }
 }
 
 // Once work has been finished or released, it can never end a later attempt or report anything.
@@ -101,16 +111,16 @@ pub fn ended_work_stays_ended(
 
 // A key that is neither wanted nor present has no row, unless it was reported absent or forgotten
 // by name.
-pub fn keeps_a_row_only_if_needed(calls: [Call], key: Text) -> Files {
+pub fn keeps_a_row_only_if_needed(name: Str, calls: [Call], key: Text) -> Files {
   claim if result.has_row(key) and result.status(key) is none {
-    any call in calls { singles_out(call, key) }
+    any call in calls { singles_out(call, name, key) }
   }
 
-  var files = Files.new()
+  var files = Files.new(name)
   for at, call in calls {
     invariant files.has_no_needless_row()
     invariant if files.is_singled_out(key) {
-      any earlier in calls[..at] { singles_out(earlier, key) }
+      any earlier in calls[..at] { singles_out(earlier, name, key) }
     }
 
     make(edit files, call)
@@ -189,38 +199,39 @@ pub fn every_read_returns(files: Files, key: Text, status: Status, limit: Size, 
   _ = (files.status(key), files.wanted(key), files.observed(key), with_prefix(key))
   _ = (files.keys(status, limit, after), files.count(status))
   _ = (files.next(limit, after), files.ready_count(), files.is_done())
-  _ = (files.work_on(key), files.all_work(), files.work_count())
+  _ = (files.work_on(key), files.all_work(), files.work_count(), files.name())
 }
 
-// Finishing a removal is an explicit report that the key is gone.
-spec fn says_absent(call: Call, key: Text) -> Bool {
+// Finishing a removal is an explicit report that the key is gone, unless it was another map's.
+spec fn says_absent(call: Call, map_name: Str, key: Text) -> Bool {
   match call {
     :report_absent(reported) => reported == key
     :report_listing(range, listing) => range.has(key) and not listing.has(key)
-    :finish(work) => work.key == key and work.wanted is none
+    :finish(work) => work.map_name == map_name and work.key == key and work.wanted is none
     else => false
   }
 }
 
-spec fn singles_out(call: Call, key: Text) -> Bool {
+spec fn singles_out(call: Call, map_name: Str, key: Text) -> Bool {
   match call {
     :report_absent(named) | :forget(named) => named == key
-    :finish(work) => work.key == key and work.wanted is none
+    :finish(work) => work.map_name == map_name and work.key == key and work.wanted is none
     else => false
   }
 }
 
-spec fn ends_work_on(call: Call, key: Text) -> Bool {
+spec fn ends_work_on(call: Call, map_name: Str, key: Text) -> Bool {
   match call {
-    :finish(work) | :release(work) => work.key == key
+    :finish(work) | :release(work) => work.map_name == map_name and work.key == key
     else => false
   }
 }
 
 fn make(edit files: Files, call: Call) {
+  claim files.name() == (old files).name()
   claim every key: Text {
     if files.observed(key) is :absent {
-      (old files).observed(key) is :absent or says_absent(call, key)
+      (old files).observed(key) is :absent or says_absent(call, files.name(), key)
     }
   }
 
@@ -230,13 +241,15 @@ fn make(edit files: Files, call: Call) {
 
   claim every work: Work<Text, Int> {
     if (old files).is_in_progress(work) {
-      files.is_in_progress(work) or ends_work_on(call, work.key)
+      files.is_in_progress(work) or ends_work_on(call, files.name(), work.key)
     }
   }
 
   claim if (old files).has_no_needless_row() { files.has_no_needless_row() }
   claim every key: Text {
-    if files.is_singled_out(key) { (old files).is_singled_out(key) or singles_out(call, key) }
+    if files.is_singled_out(key) {
+      (old files).is_singled_out(key) or singles_out(call, files.name(), key)
+    }
   }
 
   match call {

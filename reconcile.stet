@@ -254,6 +254,9 @@ pub fn WantedMap.report_listing(edit self, range: KeyRange<K>, listing: Map<K, V
   }
 
   claim if succeeds { @keeps_only_keys_with_a_status(range) }
+  claim every key: K {
+    if @is_singled_out(key) { (old self).is_singled_out(key) }
+  }
 
   // A stray key suggests that the range is wrong, and then keys would wrongly be judged absent.
   for key, _ in listing {

@@ -30,3 +30,4 @@ None. The owner has decided these:
 - Names are compared byte for byte, so "a" and "A" differ. The empty name of an unnamed map is a name like any other, and doesn't match the rest.
 - Work with another name fails with `:wrong_map` even if it has ended, and whatever the map holds for its key.
 - A name costs no memory for keys that aren't being worked on.
+- A `Work` owns its `map_name`, so it isn't `Plain`, even if its key and value are.

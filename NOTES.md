@@ -1,7 +1,7 @@
 # Open questions about the spec
 None. The owner has decided these:
 - **Is a forgotten key that isn't wanted still removed?** Only once a report shows that it's there, since a withdrawn report is no ground for deleting anything. So the map can be done while the device still has it.
-- **Are reports ordered by when they were seen?** No. A plain report counts when it arrives, and finishing work is one. So an old listing can settle a key that has changed since, and a `finish` replaces any report that arrived during its work. Saying when a look was taken is separate work.
+- **Are reports ordered by when they were seen?** Only a look's pages, which count as of its opening. A plain report counts when it arrives, and finishing work is one. So an old plain listing can settle a key that has changed since, and a `finish` replaces any report or page that arrived during its work.
 - **Are tests enough for the merging of ranges, and for other types of key and value?** Yes.
 - **Is a `Work` tied to its map?** Yes, by a name that the caller gives the map. Maps with the same name, including copies and unnamed maps, can't be told apart.
 - **What is a wanted key before anything has been reported about it?** It can't be missing, since nobody has said that it's absent. So there is a fifth status, `unknown`, which counts as outstanding.
@@ -12,15 +12,21 @@ None. The owner has decided these:
 # Rules that must always hold
 1. Each key that is wanted or seen is in exactly one status list, the one that a fresh comparison of its two sides gives.
 2. Counts are exact.
-3. A key is judged absent only by an explicit report, or by a complete listing that covers it.
+3. A key is judged absent only by an explicit report, or by a complete listing or a page that covers it.
 4. Finishing work for an outdated wanted value never marks the key settled.
 5. The next keys are the outstanding ones that nobody is working on. None is skipped, and no key is given to two workers at once.
 6. A call that is refused changes nothing.
 7. A prefix is taken as it's written, so a listing of "a/" covers neither "a" nor "ab/x".
-8. A key that is neither wanted nor present is remembered only for a report or a `forget` that named it, or for work in progress.
+8. A key that is neither wanted nor present is remembered only for a report or a `forget` that named it, or for work in progress. Finishing work counts as a report.
 9. A map never finishes or releases work from a map with another name, and refusing it changes nothing.
 10. A map accepts its own work for as long as that is in progress, whatever other maps' work it was offered meanwhile.
-11. A map's name never changes, and all its work has that name.
+11. A map's name never changes, and all its work and looks have that name.
+12. A page never overrides newer news, so it never undoes work that finished after its look was opened.
+13. A page sets every other key that it covers, and none that it doesn't cover. It covers the keys in both its own range and its look's.
+14. The order in which different looks' pages arrive makes no difference to what ends up observed.
+15. Opening or closing a look changes no key, and an open look neither holds up work nor keeps the map from being done.
+16. A look that has been closed, or is from a map with another name, is refused. It never passes for a later look.
+17. News is freed once the looks that were open when it came are closed.
 
 # Other rules
 - Work stays in progress until it's finished or released, even if its key settles or leaves the map meanwhile.
@@ -31,3 +37,5 @@ None. The owner has decided these:
 - Work with another name fails with `:wrong_map` even if it has ended, and whatever the map holds for its key.
 - A name costs no memory for keys that aren't being worked on.
 - A `Work` owns its `map_name`, so it isn't `Plain`, even if its key and value are.
+- A page whose range has no key in common with its look's covers nothing, and isn't an error unless it lists a key.
+- A look from another map with the same name can pass for one of the map's own, as work can. Its pages still cover no key outside the range that it was opened at.

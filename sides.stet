@@ -2,7 +2,7 @@
 
 import sorted { Iter, SortedMap, index_of }
 import ./comparison { Observed, Status, compare }
-import ./coverage { Coverage }
+import ./range_map { RangeMap }
 import ./key_range { KeyRange }
 
 data Row<V> { wanted: V?, observed: Observed<V> }
@@ -11,7 +11,8 @@ data Row<V> { wanted: V?, observed: Observed<V> }
 // other key has a row.
 pub type Sides<K: Key + Ordered + Copy + Owned, V: Equal + Copy + Owned> {
   rows: SortedMap<K, Row<V>>,
-  coverage: Coverage<K>,
+  // What has been listed completely, so that a key which is first wanted later is absent too.
+  coverage: RangeMap<K, Bool>,
 }
   claim @rows.is_valid()
 
@@ -23,7 +24,7 @@ pub fn Sides.new() -> Sides<K, V> {
     result.wanted(key) is none and result.observed(key) is :unknown and not result.has_row(key)
   }
 
-  Sides { rows: SortedMap.new(), coverage: Coverage.new() }
+  Sides { rows: SortedMap.new(), coverage: RangeMap.new(false) }
 }
 
 pub fn Sides.wanted(self, key: K) -> V? { (try @rows.get(key)).wanted }
@@ -40,7 +41,7 @@ pub fn Sides.status(self, key: K) -> Status? {
 
 pub spec fn Sides.has_row(self, key: K) -> Bool { @rows.value_of(key) is not none }
 
-pub spec fn Sides.is_covered(self, key: K) -> Bool { @coverage.has(key) }
+pub spec fn Sides.is_covered(self, key: K) -> Bool { @coverage.value_of(key) }
 
 // Whether a key has a row that says nothing more than having none would.
 pub spec fn Sides.has_needless_row(self, key: K) -> Bool {
@@ -155,7 +156,7 @@ fn Sides.rows_in(self, range: KeyRange<K>) -> Iter<K, Row<V>> {
 }
 
 fn Sides.observed_without_row(self, key: K) -> Observed<V> {
-  if @coverage.covers(key) { :absent } else { :unknown }
+  if @coverage.get(key) { :absent } else { :unknown }
 }
 
 fn Row.status<V: Equal>(self) -> Status? { compare(@wanted, @observed) }

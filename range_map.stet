@@ -1,5 +1,4 @@
-// Remembers which parts of the key space have been listed completely, so that a key which is first
-// wanted after a listing is known to be absent too.
+// Gives every possible key a value, which is set a range at a time.
 
 import sorted { Entry, SortedMap }
 import ./key_range { Bound, KeyRange }
@@ -8,30 +7,30 @@ import ./key_range { Bound, KeyRange }
 // With these, every range runs from one cut up to another, whichever ends it includes.
 type Cut<K> = (K, Bool)
 
-// Each cut says whether the keys from there to the next cut are covered. Neighbors always differ,
-// so listings that overlap or meet at a cut take no more room than one.
-pub type Coverage<K: Key + Ordered + Copy + Owned> {
-  starts_covered: Bool,
-  cuts: SortedMap<Cut<K>, Bool>,
+// Each cut has the value of the keys from there to the next cut. Neighbors always differ, so ranges
+// of one value that overlap or meet at a cut take no more room than one.
+pub type RangeMap<K: Key + Ordered + Copy + Owned, T: Key + Ordered + Plain> {
+  first: T,  // The value of the keys before the first cut.
+  cuts: SortedMap<Cut<K>, T>,
 }
   claim @cuts.is_valid()
 
-pub fn Coverage.new() -> Coverage<K> {
-  claim every key: K { not result.has(key) }
+pub fn RangeMap.new(value: T) -> RangeMap<K, T> {
+  claim every key: K { result.value_of(key) == value }
 
-  Coverage { starts_covered: false, cuts: SortedMap.new() }
+  RangeMap { first: value, cuts: SortedMap.new() }
 }
 
-pub fn Coverage.covers(self, key: K) -> Bool {
-  claim result == @has(key)
+pub fn RangeMap.get(self, key: K) -> T {
+  claim result == @value_of(key)
 
-  @is_covered_at((key, false))
+  @value_at((key, false))
 }
 
-// Marks every key in a range as covered, or as not covered.
-pub fn Coverage.set(edit self, range: KeyRange<K>, is_covered: Bool) {
+// Gives every key in a range this value.
+pub fn RangeMap.set(edit self, range: KeyRange<K>, value: T) {
   claim every key: K {
-    @has(key) == if range.has(key) { is_covered } else { (old self).has(key) }
+    @value_of(key) == if range.has(key) { value } else { (old self).value_of(key) }
   }
 
   start = cut_below(range.low)
@@ -40,30 +39,30 @@ pub fn Coverage.set(edit self, range: KeyRange<K>, is_covered: Bool) {
 
   // A cut at the end keeps what lies beyond it as it was.
   if end is some(high) { @add_cut(high) }
-  @fill(start, end, is_covered)
+  @fill(start, end, value)
   if start is some(low) { @remove_if_needless(low) }
   if end is some(high) { @remove_if_needless(high) }
 }
 
-fn Coverage.is_covered_at(self, cut: Cut<K>) -> Bool {
+fn RangeMap.value_at(self, cut: Cut<K>) -> T {
   claim result == @state(cut)
 
   var earlier = @cuts.iter().at_most(cut).descending()
-  earlier.next()?.value else @starts_covered
+  earlier.next()?.value else @first
 }
 
-fn Coverage.add_cut(edit self, cut: Cut<K>) {
+fn RangeMap.add_cut(edit self, cut: Cut<K>) {
   claim @has_cut(cut)
   claim every place: Cut<K> { @state(place) == (old self).state(place) } by {
     (old self).floor_is_nearest(place)
     (old self).floor_is_nearest(cut)
   }
 
-  _ = @cuts.put(cut, @is_covered_at(cut))
+  _ = @cuts.put(cut, @value_at(cut))
 }
 
 // Sets all that lies between two places. There has to be a cut at the end already.
-fn Coverage.fill(edit self, start: Cut<K>?, end: Cut<K>?, is_covered: Bool) {
+fn RangeMap.fill(edit self, start: Cut<K>?, end: Cut<K>?, value: T) {
   spec is_prepared = if end is some(high) {
     (old self).has_cut(high) and not (start is some(low) and low >= high)
   } else {
@@ -73,30 +72,30 @@ fn Coverage.fill(edit self, start: Cut<K>?, end: Cut<K>?, is_covered: Bool) {
   claim every place: Cut<K> {
     not is_prepared
       or @state(place)
-        == if is_between(place, start, end) { is_covered } else { (old self).state(place) }
+        == if is_between(place, start, end) { value } else { (old self).state(place) }
   } by {
     @floor_is_nearest(place)
     (old self).floor_is_nearest(place)
   }
 
   @remove_between(start, end)
-  if start is some(low) { _ = @cuts.put(low, is_covered) } else { @starts_covered = is_covered }
+  if start is some(low) { _ = @cuts.put(low, value) } else { @first = value }
 }
 
-fn Coverage.remove_if_needless(edit self, cut: Cut<K>) {
+fn RangeMap.remove_if_needless(edit self, cut: Cut<K>) {
   claim every place: Cut<K> { @state(place) == (old self).state(place) } by {
     @floor_is_nearest(place)
     (old self).floor_is_nearest(place)
     @floor_is_nearest(cut)
   }
 
-  is_covered = @cuts.remove(cut) else return
-  if @is_covered_at(cut) != is_covered { _ = @cuts.put(cut, is_covered) }
+  value = @cuts.remove(cut) else return
+  if @value_at(cut) != value { _ = @cuts.put(cut, value) }
 }
 
 // SortedMap's remove_range has no open ends, and takes time for the whole map.
-fn Coverage.remove_between(edit self, start: Cut<K>?, end: Cut<K>?) {
-  claim @starts_covered == old @starts_covered
+fn RangeMap.remove_between(edit self, start: Cut<K>?, end: Cut<K>?) {
+  claim @first == old @first
   claim every cut: Cut<K> {
     @cuts.value_of(cut)
       == if is_between(cut, start, end) { none } else { (old @cuts).value_of(cut) }
@@ -138,21 +137,17 @@ fn cut_above<K: Copy + Owned>(high: Bound<K>) -> Cut<K>? {
 
 // The claims above are written in these terms.
 
-pub spec fn Coverage.has(self, key: K) -> Bool { @state((key, false)) }
+pub spec fn RangeMap.value_of(self, key: K) -> T { @state((key, false)) }
 
-spec fn Coverage.has_cut(self, cut: Cut<K>) -> Bool { @cuts.value_of(cut) is not none }
+spec fn RangeMap.has_cut(self, cut: Cut<K>) -> Bool { @cuts.value_of(cut) is not none }
 
-// Whether the keys just after a place are covered.
-spec fn Coverage.state(self, place: Cut<K>) -> Bool {
-  if floor(@cuts.entries(), place) is some(cut) {
-    @cuts.value_of(cut) == true
-  } else {
-    @starts_covered
-  }
+// The value of the keys just after a place.
+spec fn RangeMap.state(self, place: Cut<K>) -> T {
+  if floor(@cuts.entries(), place) is some(cut) { @cuts.value_of(cut) else @first } else { @first }
 }
 
 // The greatest cut that isn't after a place.
-spec fn floor<K: Key + Ordered>(entries: [Entry<Cut<K>, Bool>], place: Cut<K>) -> Cut<K>? {
+spec fn floor<K: Key + Ordered, T>(entries: [Entry<Cut<K>, T>], place: Cut<K>) -> Cut<K>? {
   opaque
 
   claim if result is some(cut) {
@@ -168,7 +163,7 @@ spec fn floor<K: Key + Ordered>(entries: [Entry<Cut<K>, Bool>], place: Cut<K>) -
   if last.key > place or (rest is some(cut) and cut > last.key) { rest } else { some(last.key) }
 }
 
-proof fn Coverage.floor_is_nearest(self, place: Cut<K>) {
+proof fn RangeMap.floor_is_nearest(self, place: Cut<K>) {
   claim if floor(@cuts.entries(), place) is some(nearest) { nearest <= place and @has_cut(nearest) }
   claim every cut: Cut<K> {
     if @has_cut(cut) and cut <= place {

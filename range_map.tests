@@ -5,22 +5,21 @@ fn small_ranges() -> List<KeyRange<Int>> {
   bounds.flat_map(low => bounds.map(high => KeyRange { low, high }))
 }
 
-fn set_and_compare(edit coverage: Coverage<Int>, range: KeyRange<Int>, is_covered: Bool) {
-  expected =
-    List.filled_by(8, key => if range.has(key) { is_covered } else { coverage.covers(key) })
+fn set_and_compare(edit coverage: RangeMap<Int, Bool>, range: KeyRange<Int>, is_covered: Bool) {
+  expected = List.filled_by(8, key => if range.has(key) { is_covered } else { coverage.get(key) })
   coverage.set(range, is_covered)
-  expect List.filled_by(8, key => coverage.covers(key)) == expected
+  expect List.filled_by(8, key => coverage.get(key)) == expected
 
-  states = [coverage.starts_covered] + coverage.cuts.values()
+  states = [coverage.first] + coverage.cuts.values()
   for at in 1..states.size { expect states[at] != states[at - 1] }
 }
 
-test "nothing is covered at first" (key: Int) { expect not Coverage<Int>.new().covers(key) }
+test "nothing is covered at first" (key: Int) { expect not RangeMap<Int, Bool>.new(false).get(key) }
 
 test "any three small ranges set just their own keys, and leave no needless cut" {
   ranges = small_ranges()
   for first in ranges {
-    var one = Coverage<Int>.new()
+    var one = RangeMap<Int, Bool>.new(false)
     set_and_compare(edit one, first, true)
     for second in ranges {
       for is_covered in [true, false] {
@@ -36,11 +35,11 @@ test "any three small ranges set just their own keys, and leave no needless cut"
 }
 
 test "the pages of a listing merge into one range" {
-  var coverage = Coverage<Int>.new()
+  var coverage = RangeMap<Int, Bool>.new(false)
   for page in 0..100 {
     coverage.set(KeyRange { low: :excluded(page * 10), high: :included(page * 10 + 10) }, true)
   }
 
   expect coverage.cuts.size == 2
-  expect not coverage.covers(0) and coverage.covers(1000) and not coverage.covers(1001)
+  expect not coverage.get(0) and coverage.get(1000) and not coverage.get(1001)
 }

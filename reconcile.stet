@@ -9,6 +9,7 @@ import sorted { SortedMap }
 import ./comparison { compare, is_outstanding }
 import ./key_list { KeyList, is_page, spans }
 import ./key_range
+import ./looks { Looks }
 import ./sides { Sides, Transition }
 import ./status_lists { StatusLists }
 
@@ -24,6 +25,7 @@ pub type WantedMap<K: Key + Ordered + Copy + Owned, V: Equal + Copy + Owned> {
   ready: KeyList<K>,  // The outstanding keys that nobody is working on.
   started: SortedMap<K, Work<K, V>>,
   next_work_id: Int,
+  looks: Looks<K>,
 }
   // Each key is in the one list that a fresh comparison gives.
   claim every key: K { @lists.is_listed_as(key, @sides.status(key)) }
@@ -83,6 +85,24 @@ WorkRefusal is Shown {
   }
 }
 
+// Marks the moment when a listing began. A map refuses it unless its name is `map_name`.
+pub type Look<K: Key + Ordered + Copy + Owned> {
+  pub readonly range: KeyRange<K>,
+  pub readonly map_name: Text,
+  id: Int,
+}
+
+pub type LookRefusal = wrong_map | already_closed
+
+LookRefusal is Shown {
+  fn text(self) -> Text {
+    match self {
+      :wrong_map => "the look belongs to another map"
+      :already_closed => "the look has already been closed"
+    }
+  }
+}
+
 // A listing had a key that is outside the range it was given for. It doesn't hold the key, since a
 // caller with maps of two key types couldn't then pass on both of their failures.
 pub data OutsideRange {}
@@ -92,7 +112,7 @@ OutsideRange is Shown {
 }
 
 // Returns a map in which nothing is wanted and nothing is known. If you have several maps, or make
-// one anew, give each a name of its own, since that's all that tells their work apart.
+// one anew, give each a name of its own, since that's all that tells their work and looks apart.
 pub fn WantedMap.new(name: Str = "") -> WantedMap<K, V> {
   claim result.name() == name
   claim every key: K {
@@ -108,6 +128,7 @@ pub fn WantedMap.new(name: Str = "") -> WantedMap<K, V> {
     ready: KeyList.new(),
     started: SortedMap.new(),
     next_work_id: 0,
+    looks: Looks.new(),
   }
 }
 
@@ -197,6 +218,14 @@ pub fn WantedMap.all_work(self) -> List<Work<K, V>> {
 
   proof @started.is_ascending_when_valid()
   @started.values()
+}
+
+// Returns how many looks are open, in constant time.
+pub fn WantedMap.look_count(self) -> Size { @looks.ranges.size }
+
+// Returns the open looks, oldest first, so that one which was lost can be closed.
+pub fn WantedMap.all_looks(self) -> List<Look<K>> {
+  @looks.ranges.iter().map((id, range) => Look { range, map_name: @name, id })
 }
 
 // Sets the value that a key should have.
@@ -378,11 +407,28 @@ pub fn WantedMap.release(edit self, work: Work<K, V>) fails WorkRefusal {
   if is_outstanding(@sides.status(work.key)) { @ready.add(work.key) }
 }
 
+// Says that a listing of a range is about to begin, so call it before you ask the device. Close the
+// look however the listing ends, since the map remembers news for as long as it's open.
+pub fn WantedMap.open_look(edit self, range: KeyRange<K>) -> Look<K> {
+  Look { range, map_name: @name, id: @looks.open(range) }
+}
+
+// Ends a look, whether it succeeded or not. Its pages stand, and it says nothing about other keys.
+pub fn WantedMap.close_look(edit self, look: Look<K>) fails LookRefusal {
+  @check_open(look)
+  @looks.close(look.id)
+}
+
 // Returns the range of the texts that start with a prefix, such as the paths inside a folder.
 pub fn with_prefix(prefix: Str) -> KeyRange<Text> {
   claim every key: Text { result.has(key) == key.starts_with(prefix) }
 
   key_range.with_prefix(prefix)
+}
+
+fn WantedMap.check_open(self, look: Look<K>) fails LookRefusal {
+  if look.map_name != @name { fail :wrong_map }
+  if not @looks.ranges.has(look.id) { fail :already_closed }
 }
 
 fn WantedMap.set_wanted(edit self, key: K, take wanted: V?) {

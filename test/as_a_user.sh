@@ -1,6 +1,6 @@
 #!/bin/sh
 # Adds the package to a new project, as a user would. The README's example has to print what the
-# README says, and a program that tampers with a Work has to be refused.
+# README says, and a program that tampers with a Work or a Look has to be refused.
 set -eu
 
 package=$PWD
@@ -21,17 +21,20 @@ stet run src/main.stet > printed
 readme_block 2 | diff - printed
 
 # With an edited Work, a caller could finish for a value that was never written, or end another's
-# attempt, on this map or another.
-for edit in 'work.wanted = 2' 'work.key = 2' 'work.id = 2' 'work.map_name = "b"'; do
+# attempt, on this map or another. With an edited Look, an old page could pass for a new one.
+for edit in 'work.wanted = 2' 'work.key = 2' 'work.id = 2' 'work.map_name = "b"' \
+  'look.range.low = :included(1)' 'look.id = 2' 'look.map_name = "b"'; do
   cat > src/main.stet <<END
-import local/reconcile { WantedMap }
+import local/reconcile { KeyRange, WantedMap }
 
 fn main() {
   var map = WantedMap<Int, Int>.new()
   map.want(1, 1)
   var work = map.start(1)
+  var look = map.open_look(KeyRange {})
   $edit
   map.finish(work)
+  map.close_look(look)
 }
 END
   if stet check > report 2>&1; then echo "This was allowed: $edit"; exit 1; fi

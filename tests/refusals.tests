@@ -1,4 +1,4 @@
-import reconcile { OutsideRange, WantedMap, WorkRefusal }
+import reconcile { LookRefusal, OutsideRange, WantedMap, WorkRefusal }
 
 test "each refusal says why" {
   expect WorkRefusal.all.map(refusal => "{refusal.name}: {refusal}") == [
@@ -6,6 +6,11 @@ test "each refusal says why" {
     "already_started: the key is already being worked on",
     "already_ended: the work has already been finished or released",
     "wrong_map: the work belongs to another map",
+  ]
+
+  expect LookRefusal.all.map(refusal => "{refusal.name}: {refusal}") == [
+    "wrong_map: the look belongs to another map",
+    "already_closed: the look has already been closed",
   ]
 
   expect "{OutsideRange {}}" == "the listing has a key that is outside its range"

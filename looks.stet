@@ -1,0 +1,47 @@
+// The looks that are open.
+
+import sorted { SortedMap }
+import ./key_range { KeyRange }
+
+// Ids count up, so a look that was opened later has a greater one.
+pub type Looks<K: Key + Ordered + Copy + Owned> {
+  pub readonly ranges: SortedMap<Int, KeyRange<K>>,  // The range of each open look, by its id.
+  pub readonly next_id: Int,
+}
+  claim @ranges.is_valid()
+  claim every id: Int {
+    if @ranges.value_of(id) is not none { id < @next_id }
+  }
+
+pub fn Looks.new() -> Looks<K> {
+  claim every id: Int { not result.is_open(id) }
+
+  Looks { ranges: SortedMap.new(), next_id: 0 }
+}
+
+// Returns the new look's id.
+pub fn Looks.open(edit self, range: KeyRange<K>) -> Int {
+  claim result == old @next_id and @next_id == result + 1
+  claim @has_set_range(old self, result, range)
+
+  id = @next_id
+  @next_id += 1
+  _ = @ranges.put(id, range)
+  id
+}
+
+pub fn Looks.close(edit self, id: Int) {
+  claim @has_set_range(old self, id, none) and @next_id == old @next_id
+
+  _ = @ranges.remove(id)
+}
+
+// The claims above are written in these terms.
+
+pub spec fn Looks.is_open(self, id: Int) -> Bool { @ranges.value_of(id) is not none }
+
+pub spec fn Looks.has_set_range(self, was: Looks<K>, id: Int, range: KeyRange<K>?) -> Bool {
+  @ranges.value_of(id) == range and every other: Int {
+    other == id or @ranges.value_of(other) == was.ranges.value_of(other)
+  }
+}

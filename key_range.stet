@@ -32,6 +32,24 @@ pub fn KeyRange.has(self, key: K) -> Bool {
   }
 }
 
+// Returns the range of the keys that are in both.
+pub fn overlap<K: Key + Ordered + Copy + Owned>(a: KeyRange<K>, b: KeyRange<K>) -> KeyRange<K> {
+  claim every key: K { result.has(key) == (a.has(key) and b.has(key)) }
+
+  // An end of a's is the tighter one if b's end on that side lets its key in.
+  low = match a.low {
+    :included(key) | :excluded(key) if (KeyRange { low: b.low }).has(key) => a.low
+    else => b.low
+  }
+
+  high = match a.high {
+    :included(key) | :excluded(key) if (KeyRange { high: b.high }).has(key) => a.high
+    else => b.high
+  }
+
+  KeyRange { low, high }
+}
+
 // Returns the range of the texts that start with a prefix, such as the paths inside a folder.
 pub fn with_prefix(prefix: Str) -> KeyRange<Text> {
   claim every key: Text { result.has(key) == key.starts_with(prefix) }
@@ -55,4 +73,8 @@ pub fn with_prefix(prefix: Str) -> KeyRange<Text> {
 // The surrogates, from 0xd800 to 0xdfff, aren't characters.
 fn next_char(char: Char) -> Char? {
   Char.of(if u32(char) == 0xd7ff { 0xe000 } else { u32(char) + 1 })
+}
+
+pub spec fn is_in_any<K: Key + Ordered + Copy + Owned>(ranges: [KeyRange<K>], key: K) -> Bool {
+  any range in ranges { range.has(key) }
 }

@@ -13,3 +13,13 @@ test "a range can have one key, or none" {
   expect members(KeyRange { low: :included(3), high: :excluded(3) }).is_empty()
   expect members(KeyRange { low: :included(4), high: :included(2) }).is_empty()
 }
+
+test "an overlap has just the keys that are in both ranges" {
+  bounds: List<Bound<Int>> = [:unbounded, :included(2), :excluded(2), :included(4), :excluded(4)]
+  ranges = bounds.flat_map(low => bounds.map(high => KeyRange { low, high }))
+  for a in ranges {
+    for b in ranges {
+      expect members(overlap(a, b)) == members(a).filter(key => b.has(key))
+    }
+  }
+}

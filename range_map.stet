@@ -1,7 +1,7 @@
 // Gives every possible key a value, which is set a range at a time.
 
 import sorted { Entry, SortedMap }
-import ./key_range { Bound, KeyRange }
+import ./key_range { Bound, KeyRange, is_in_any }
 
 // A place between keys: just before a key if the flag is false, and just after it if it's true.
 // With these, every range runs from one cut up to another, whichever ends it includes.
@@ -42,6 +42,35 @@ pub fn RangeMap.set(edit self, range: KeyRange<K>, value: T) {
   @fill(start, end, value)
   if start is some(low) { @remove_if_needless(low) }
   if end is some(high) { @remove_if_needless(high) }
+}
+
+// Returns the parts of a range in which the value is no more than a limit.
+pub fn RangeMap.parts_at_most(self, range: KeyRange<K>, limit: T) -> List<KeyRange<K>> {
+  claim every key: K {
+    is_in_any(result, key) == (range.has(key) and @value_of(key) <= limit)
+  }
+
+  var inside = @cuts.iter(), value = @first
+  if cut_below(range.low) is some(start) {
+    inside = inside.greater_than(start)
+    value = @value_at(start)
+  }
+
+  if cut_above(range.high) is some(end) { inside = inside.less_than(end) }
+
+  var parts = List<KeyRange<K>>(), low = range.low
+  for entry in copy inside {
+    (key, is_after) = entry.key
+    if value <= limit {
+      parts.push(KeyRange { low, high: if is_after { :included(key) } else { :excluded(key) } })
+    }
+
+    low = if is_after { :excluded(key) } else { :included(key) }
+    value = entry.value
+  }
+
+  if value <= limit { parts.push(KeyRange { low, high: range.high }) }
+  parts
 }
 
 fn RangeMap.value_at(self, cut: Cut<K>) -> T {

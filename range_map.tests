@@ -43,3 +43,21 @@ test "the pages of a listing merge into one range" {
   expect coverage.cuts.size == 2
   expect not coverage.get(0) and coverage.get(1000) and not coverage.get(1001)
 }
+
+test "the parts of a range have each key that is within the limit once, and no other" {
+  ranges = small_ranges()
+  for first in ranges {
+    var levels = RangeMap<Int, Int>.new(0)
+    levels.set(first, 2)
+    levels.set(KeyRange { low: :excluded(2), high: :included(4) }, 1)
+    for range in ranges {
+      for limit in 0..=2 {
+        parts = levels.parts_at_most(range, limit)
+        for key in 0..8 {
+          is_expected = range.has(key) and levels.get(key) <= limit
+          expect parts.count(part => part.has(key)) == if is_expected { 1 } else { 0 }
+        }
+      }
+    }
+  }
+}

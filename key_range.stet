@@ -2,6 +2,8 @@
 
 part proofs/prefixes
 
+import sorted { Iter, SortedMap, index_of }
+
 // Either end can be included or excluded, since a page of a listing usually runs from just after
 // the previous page's last key up to and including its own.
 pub type Bound<K> = unbounded | included(K) | excluded(K)
@@ -68,6 +70,58 @@ pub fn with_prefix(prefix: Str) -> KeyRange<Text> {
   }
 
   KeyRange { low: :included(prefix) }
+}
+
+// Returns the keys of a sorted map that are in a range, and pass a test.
+pub fn keys_in<K: Key + Ordered + Copy + Owned, V>(
+  map: SortedMap<K, V>,
+  range: KeyRange<K>,
+  matches: fn(K) -> Bool,
+) -> List<K> {
+  proved require map.is_valid()
+  claim every key in result { range.has(key) and matches(key) }
+  claim every key: K {
+    if range.has(key) and map.value_of(key) is not none and matches(key) { result.has(key) }
+  }
+
+  inside = entries_in(map, range)
+  spec all = inside.entries()
+  var keys = List<K>()
+  for at, entry in inside {
+    invariant at <= all.size and identical(_rest.remaining(), all[at..])
+    invariant every key in keys { range.has(key) and matches(key) }
+    invariant every i in 0..at {
+      if matches(all[i].key) { keys.has(all[i].key) }
+    }
+
+    if matches(entry.key) { keys.push(entry.key) }
+  }
+
+  keys
+}
+
+fn entries_in<K: Key + Ordered + Copy + Owned, V>(
+  map: SortedMap<K, V>,
+  range: KeyRange<K>,
+) -> Iter<K, V> {
+  proved require map.is_valid()
+  claim result.is_valid() and not result.is_reversed()
+  claim every entry in result.entries() { range.has(entry.key) }
+  claim every key: K {
+    if range.has(key) and map.value_of(key) is not none { index_of(result.entries(), key) >= 0 }
+  }
+
+  from_low = match range.low {
+    :unbounded => map.iter()
+    :included(low) => map.iter().at_least(low)
+    :excluded(low) => map.iter().greater_than(low)
+  }
+
+  match range.high {
+    :unbounded => from_low
+    :included(high) => from_low.at_most(high)
+    :excluded(high) => from_low.less_than(high)
+  }
 }
 
 // The surrogates, from 0xd800 to 0xdfff, aren't characters.

@@ -1,9 +1,9 @@
 // The wanted and the observed side of every key. All else in the map can be worked out from these.
 
-import sorted { Iter, SortedMap, index_of }
+import sorted { SortedMap }
 import ./comparison { Observed, Status, compare }
 import ./range_map { RangeMap }
-import ./key_range { KeyRange }
+import ./key_range { KeyRange, keys_in }
 
 data Row<V> { wanted: V?, observed: Observed<V> }
 
@@ -119,40 +119,7 @@ pub fn Sides.keys_with_rows(self, range: KeyRange<K>, matches: fn(K) -> Bool) ->
     if range.has(key) and @has_row(key) and matches(key) { result.has(key) }
   }
 
-  inside = @rows_in(range)
-  spec all = inside.entries()
-  var keys = List<K>()
-  for at, entry in inside {
-    invariant at <= all.size and identical(_rest.remaining(), all[at..])
-    invariant every key in keys { range.has(key) and matches(key) }
-    invariant every i in 0..at {
-      if matches(all[i].key) { keys.has(all[i].key) }
-    }
-
-    if matches(entry.key) { keys.push(entry.key) }
-  }
-
-  keys
-}
-
-fn Sides.rows_in(self, range: KeyRange<K>) -> Iter<K, Row<V>> {
-  claim result.is_valid() and not result.is_reversed()
-  claim every entry in result.entries() { range.has(entry.key) }
-  claim every key: K {
-    if range.has(key) and @has_row(key) { index_of(result.entries(), key) >= 0 }
-  }
-
-  from_low = match range.low {
-    :unbounded => @rows.iter()
-    :included(low) => @rows.iter().at_least(low)
-    :excluded(low) => @rows.iter().greater_than(low)
-  }
-
-  match range.high {
-    :unbounded => from_low
-    :included(high) => from_low.at_most(high)
-    :excluded(high) => from_low.less_than(high)
-  }
+  keys_in(@rows, range, matches)
 }
 
 fn Sides.observed_without_row(self, key: K) -> Observed<V> {

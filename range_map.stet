@@ -5,10 +5,10 @@ import ./key_range { Bound, KeyRange, is_in_any }
 
 // A place between keys: just before a key if the flag is false, and just after it if it's true.
 // With these, every range runs from one cut up to another, whichever ends it includes.
-type Cut<K> = (K, Bool)
+pub type Cut<K> = (K, Bool)
 
-// Each cut has the value of the keys from there to the next cut. Neighbors always differ, so ranges
-// of one value that overlap or meet at a cut take no more room than one.
+// Each cut has the value of the keys from there to the next cut. `set` merges equal neighbors, so
+// ranges of one value that overlap or meet at a cut take no more room than one.
 pub type RangeMap<K: Key + Ordered + Copy + Owned, T: Key + Ordered + Plain> {
   first: T,  // The value of the keys before the first cut.
   cuts: SortedMap<Cut<K>, T>,
@@ -42,6 +42,17 @@ pub fn RangeMap.set(edit self, range: KeyRange<K>, value: T) {
   @fill(start, end, value)
   if start is some(low) { @remove_if_needless(low) }
   if end is some(high) { @remove_if_needless(high) }
+}
+
+// Removes a cut if the values on both its sides are no more than a limit, so that the keys after it
+// get the value of those before.
+pub fn RangeMap.merge_at(edit self, cut: Cut<K>, limit: T) {
+  claim every key: K {
+    max(@value_of(key), limit) == max((old self).value_of(key), limit)
+  }
+
+  value = @cuts.remove(cut) else return
+  if max(@value_at(cut), value) > limit { _ = @cuts.put(cut, value) }
 }
 
 // Returns the parts of a range in which the value is no more than a limit.
@@ -148,7 +159,7 @@ fn RangeMap.remove_between(edit self, start: Cut<K>?, end: Cut<K>?) {
   }
 }
 
-fn cut_below<K: Copy + Owned>(low: Bound<K>) -> Cut<K>? {
+pub fn cut_below<K: Copy + Owned>(low: Bound<K>) -> Cut<K>? {
   match low {
     :unbounded => none
     :included(key) => (key, false)
@@ -156,7 +167,7 @@ fn cut_below<K: Copy + Owned>(low: Bound<K>) -> Cut<K>? {
   }
 }
 
-fn cut_above<K: Copy + Owned>(high: Bound<K>) -> Cut<K>? {
+pub fn cut_above<K: Copy + Owned>(high: Bound<K>) -> Cut<K>? {
   match high {
     :unbounded => none
     :included(key) => (key, true)

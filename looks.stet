@@ -1,12 +1,14 @@
-// The looks that are open.
+// The looks that are open, and the news that has come since the oldest of them was opened.
 
 import sorted { SortedMap }
 import ./key_range { KeyRange }
+import ./news { News }
 
 // Ids count up, so a look that was opened later has a greater one.
 pub type Looks<K: Key + Ordered + Copy + Owned> {
   pub readonly ranges: SortedMap<Int, KeyRange<K>>,  // The range of each open look, by its id.
   pub readonly next_id: Int,
+  pub readonly news: News<K>,
 }
   claim @ranges.is_valid()
   claim every id: Int {
@@ -16,7 +18,7 @@ pub type Looks<K: Key + Ordered + Copy + Owned> {
 pub fn Looks.new() -> Looks<K> {
   claim every id: Int { not result.is_open(id) }
 
-  Looks { ranges: SortedMap.new(), next_id: 0 }
+  Looks { ranges: SortedMap.new(), next_id: 0, news: News.new() }
 }
 
 // Returns the new look's id.
@@ -34,6 +36,24 @@ pub fn Looks.close(edit self, id: Int) {
   claim @has_set_range(old self, id, none) and @next_id == old @next_id
 
   _ = @ranges.remove(id)
+  if @ranges.first() is some(oldest) { @news.free_at_most(oldest.key) } else { @news = News.new() }
+}
+
+pub fn Looks.has_newer_news(self, id: Int, key: K) -> Bool { @news.stamp(key) > id }
+
+// Notes news of a key, which is newer than every open look.
+pub fn Looks.note_key(edit self, key: K) {
+  if not @ranges.is_empty() { @news.note_key(key, @next_id) }
+}
+
+// Notes news of a whole range, which is newer than every open look.
+pub fn Looks.note_range(edit self, range: KeyRange<K>) {
+  if not @ranges.is_empty() { @news.note_range(range, @next_id) }
+}
+
+// Notes a page of an open look, which is news only to the looks that were opened before that one.
+pub fn Looks.note_page(edit self, id: Int, range: KeyRange<K>) {
+  if @ranges.first() is some(oldest) and oldest.key < id { @news.note_range(range, id) }
 }
 
 // The claims above are written in these terms.

@@ -47,6 +47,7 @@ pub type WantedMap<K: Key + Ordered + Copy + Owned, V: Equal + Copy + Owned> {
     report,
     report_absent,
     report_listing,
+    report_page,
     forget,
     forget_range,
     finish,
@@ -246,6 +247,7 @@ pub fn WantedMap.unwant(edit self, key: K) {
 pub fn WantedMap.report(edit self, key: K, take value: V) {
   claim @has_set_observed(old self, key, :present(old value))
 
+  @looks.note_key(key)
   @set_observed(key, :present(value))
 }
 
@@ -253,6 +255,7 @@ pub fn WantedMap.report(edit self, key: K, take value: V) {
 pub fn WantedMap.report_absent(edit self, key: K) {
   claim @has_set_observed(old self, key, :absent)
 
+  @looks.note_key(key)
   @set_observed(key, :absent)
 }
 
@@ -261,6 +264,7 @@ pub fn WantedMap.report_absent(edit self, key: K) {
 pub fn WantedMap.forget(edit self, key: K) {
   claim @has_set_observed(old self, key, :unknown)
 
+  @looks.note_key(key)
   @set_observed(key, :unknown)
 }
 
@@ -287,11 +291,8 @@ pub fn WantedMap.report_listing(edit self, range: KeyRange<K>, listing: Map<K, V
     if @is_singled_out(key) { (old self).is_singled_out(key) }
   }
 
-  // A stray key suggests that the range is wrong, and then keys would wrongly be judged absent.
-  for key, _ in listing {
-    if not range.has(key) { fail OutsideRange {} }
-  }
-
+  check_inside(range, listing)
+  @looks.note_range(range)
   @sides.set_covered(range, true)
   @set_each_observed(@sides.keys_with_rows(range, key => not listing.has(key)), :absent)
   spec before = self
@@ -331,6 +332,7 @@ pub fn WantedMap.forget_range(edit self, range: KeyRange<K>) {
 
   claim @keeps_only_keys_with_a_status(range)
 
+  @looks.note_range(range)
   @sides.set_covered(range, false)
   @set_each_observed(@sides.keys_with_rows(range, _ => true), :unknown)
 }
@@ -413,6 +415,21 @@ pub fn WantedMap.open_look(edit self, range: KeyRange<K>) -> Look<K> {
   Look { range, map_name: @name, id: @looks.open(range) }
 }
 
+// Reports all that a look found in a range. It counts as a listing that was reported when the look
+// was opened, so it leaves alone the keys that have newer news, and those outside the look's range.
+pub fn WantedMap.report_page(edit self, look: Look<K>, range: KeyRange<K>, listing: Map<K, V>)
+    fails LookRefusal | OutsideRange {
+  @check_open(look)
+  covered = key_range.overlap(look.range, range)
+  check_inside(covered, listing)
+  @set_unlisted(look.id, covered, listing)
+  for key, value in listing {
+    if not @looks.has_newer_news(look.id, key) { @set_observed(key, :present(value)) }
+  }
+
+  @looks.note_page(look.id, covered)
+}
+
 // Ends a look, whether it succeeded or not. Its pages stand, and it says nothing about other keys.
 pub fn WantedMap.close_look(edit self, look: Look<K>) fails LookRefusal {
   @check_open(look)
@@ -429,6 +446,26 @@ pub fn with_prefix(prefix: Str) -> KeyRange<Text> {
 fn WantedMap.check_open(self, look: Look<K>) fails LookRefusal {
   if look.map_name != @name { fail :wrong_map }
   if not @looks.ranges.has(look.id) { fail :already_closed }
+}
+
+// Judges absent the keys that a look's page covers and leaves out, unless they have newer news.
+fn WantedMap.set_unlisted(edit self, look_id: Int, range: KeyRange<K>, listing: Map<K, V>) {
+  named = @looks.news.keys_named_after(range, look_id)
+  forgotten = named.filter(key => @observed(key) is :unknown)
+  for part in @looks.news.parts_not_covered_after(range, look_id) { @sides.set_covered(part, true) }
+
+  // Now that the keys around them are absent, a key that was forgotten since needs a row to say so,
+  // and one that is known to be absent no longer does.
+  @set_each_observed(forgotten, :unknown)
+  absent = @sides.keys_with_rows(range, key => {
+    if @looks.has_newer_news(look_id, key) {
+      @observed(key) is :absent
+    } else {
+      not listing.has(key)
+    }
+  })
+
+  @set_each_observed(absent, :absent)
 }
 
 fn WantedMap.set_wanted(edit self, key: K, take wanted: V?) {
@@ -465,6 +502,14 @@ fn WantedMap.set_each_observed(edit self, keys: [K], observed: Observed<V>) {
   claim every key: K { @sides.is_covered(key) == (old @sides).is_covered(key) }
 
   for key in keys { @set_observed(key, observed) }
+}
+
+// A stray key suggests that the range is wrong, and then keys would wrongly be judged absent.
+fn check_inside<K: Key + Ordered + Copy + Owned, V>(range: KeyRange<K>, listing: Map<K, V>)
+    fails OutsideRange {
+  for key, _ in listing {
+    if not range.has(key) { fail OutsideRange {} }
+  }
 }
 
 fn update_ready<K: Key + Ordered + Copy + Owned>(

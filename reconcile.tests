@@ -1,3 +1,5 @@
+import ./news
+
 test "a key moves among the lists as either side changes" {
   var map = WantedMap<Text, Int>.new()
   map.want("lamp", 80)
@@ -110,4 +112,54 @@ test "a call that says nothing new leaves no row" {
   map.unwant(51)
   map.forget(52)
   expect sides.row_count(map.sides) == 0
+}
+
+test "news is kept only while a look that was open when it came is still open" {
+  var map = WantedMap<Int, Int>.new()
+  map.report(1, 1)
+  map.forget_range(KeyRange { low: :included(5) })
+  first = map.open_look(KeyRange {})
+  expect news.entry_count(map.looks.news) == 0
+
+  second = map.open_look(KeyRange {})
+  map.report(1, 1)
+  map.forget_range(KeyRange { low: :included(5) })
+  map.report_page(second, KeyRange { high: :included(3) }, Map())
+  _ = map.open_look(KeyRange {})
+  for look in each([first, second], [second, first]) {
+    expect news.entry_count(map.looks.news) > 0
+    map.close_look(look)
+  }
+
+  expect news.entry_count(map.looks.news) == 0
+}
+
+test "memory doesn't grow while looks forever overlap, and keys come and go" {
+  var map = WantedMap<Int, Int>.new()
+  var older = map.open_look(KeyRange {})
+  for key in 0..1000 {
+    newer = map.open_look(KeyRange {})
+    map.report(key, 1)
+    map.finish(map.start(key))
+    map.report_listing(KeyRange { low: :included(-key - 1), high: :included(-key - 1) }, Map())
+    map.report_page(newer, KeyRange { low: :included(key) }, Map())
+    map.report_page(older, KeyRange {}, Map.of_pairs([(key, 1)]))
+    map.close_look(replace(edit older, newer))
+
+    // This round's key is left, and the two ends of its listing, which are kept twice.
+    expect news.entry_count(map.looks.news) == 5
+    expect sides.row_count(map.sides) == 0 and sides.cut_count(map.sides) == 0
+  }
+}
+
+test "a page leaves the rows that a listing at its look's opening would have" {
+  var map = WantedMap<Int, Int>.new()
+  map.report_absent(1)
+  look = map.open_look(KeyRange {})
+  map.report_absent(2)
+  map.forget(3)
+  map.report_page(look, KeyRange {}, Map())
+  map.close_look(look)
+  expect [1, 2, 3, 4].map(key => map.observed(key)) == [:absent, :absent, :unknown, :absent]
+  expect sides.row_count(map.sides) == 1 and sides.cut_count(map.sides) == 0
 }

@@ -1,7 +1,7 @@
 // Follows the README's advice on what to do when things go wrong, and checks that the device really
 // is as wanted once the map is done and the workers are idle. Keep it in step with that advice.
 
-import reconcile { KeyRange, WantedMap, Work }
+import reconcile { KeyRange, Look, WantedMap, Work }
 
 // With so few keys and workers, they often meet.
 type SmallKey = Int where 0 <= it < 2
@@ -17,12 +17,21 @@ type Worker =
   | in_doubt(Work<Int, Bool>)
   | late(Int)  // It may have written this key, and its work was refused.
 
+// A listing that takes time. It has found nothing until the device has been read.
+type Listing { look: Look<Int>, opened_at: Int, found: Map<Int, Bool>? = none }
+
+// The listing of the whole device comes after the workers' own.
+const whole_device = 2
+
 type Site {
   map: WantedMap<Int, Bool> = WantedMap.new(),
   replacement_count: Int = 0,
   device: [Bool?; 2] = [none, none],
   workers: [Worker; 2] = [:idle, :idle],
   is_in_reach: Bool = true,
+  uses_looks: Bool = false,  // Without looks, what is seen is reported at once.
+  listings: [Listing?; 3] = [none, none, none],
+  opening_count: Int = 0,
 }
 
 fn Site.lose_contact(edit self) {
@@ -32,12 +41,43 @@ fn Site.lose_contact(edit self) {
 
 fn Site.regain_contact(edit self) {
   @is_in_reach = true
+  if @uses_looks {
+    if @listings[whole_device].take() is some(lost) {
+      @map.close_look(lost.look) catch :wrong_map {}
+    }
+
+    _ = @advance_listing(whole_device, KeyRange {})
+  } else {
+    @map.report_listing(KeyRange {}, @read_device(KeyRange {}))
+  }
+}
+
+fn Site.read_device(self, range: KeyRange<Int>) -> Map<Int, Bool> {
   var listing = Map<Int, Bool>()
   for key, held in @device {
-    if held is some(value) { listing[key] = value }
+    if range.has(key) and held is some(value) { listing[key] = value }
   }
 
-  @map.report_listing(KeyRange {}, listing)
+  listing
+}
+
+// Opens a look, reads the device or reports the page, whichever is next. Returns true once the map
+// has taken the page. If it was made anew meanwhile, the listing has to begin again.
+fn Site.advance_listing(edit self, id: Int, range: KeyRange<Int>) -> Bool {
+  listing = @listings[id].take() else {
+    @opening_count += 1
+    @listings[id] = Listing { look: @map.open_look(range), opened_at: @opening_count }
+    return false
+  }
+
+  found = listing.found else {
+    @listings[id] = Listing { ..listing, found: @read_device(range) }
+    return false
+  }
+
+  @map.report_page(listing.look, range, found) catch :wrong_map { return false }
+  @map.close_look(listing.look)
+  true
 }
 
 // Makes the map anew, while its workers carry on.
@@ -51,8 +91,14 @@ fn Site.replace_map(edit self) {
   if @is_in_reach { @regain_contact() }
 }
 
-fn Site.look_at(edit self, key: Int) {
+// Moves a worker's look at a key on by one stage, and returns true once it has been reported.
+fn Site.look_at(edit self, id: WorkerId, key: Int) -> Bool {
+  if @uses_looks {
+    return @advance_listing(id, KeyRange { low: :included(key), high: :included(key) })
+  }
+
   if @device[key] is some(value) { @map.report(key, value) } else { @map.report_absent(key) }
+  true
 }
 
 // Takes the key's worker to be lost, though it's only slow.
@@ -62,10 +108,10 @@ fn Site.give_up_on(edit self, key: Int) {
 
 // Moves a worker on by one stage. The outcome counts only if that stage is its write.
 fn Site.advance(edit self, id: WorkerId, outcome: Outcome = :written) {
-  if @is_in_reach { @workers[id] = @next_stage(@workers[id], outcome) }
+  if @is_in_reach { @workers[id] = @next_stage(id, @workers[id], outcome) }
 }
 
-fn Site.next_stage(edit self, worker: Worker, outcome: Outcome) -> Worker {
+fn Site.next_stage(edit self, id: WorkerId, worker: Worker, outcome: Outcome) -> Worker {
   match worker {
     :idle => if @map.next(1) is [key] { :about_to_write(@map.start(key)) } else { :idle }
     :about_to_write(work) => @write(work, outcome)
@@ -74,13 +120,14 @@ fn Site.next_stage(edit self, worker: Worker, outcome: Outcome) -> Worker {
       :idle
     }
     :in_doubt(work) => {
-      @look_at(work.key)
+      if not @look_at(id, work.key) { return worker }
       @map.release(work) catch :already_ended | :wrong_map { return :late(work.key) }
       :idle
     }
     :late(key) => {
-      if @map.work_on(key) is not none { return worker }
-      @look_at(key)
+      // Only the opening has to wait. Work may start again while the look is open.
+      if @listings[id] is none and @map.work_on(key) is not none { return worker }
+      if not @look_at(id, key) { return worker }
       :idle
     }
   }
@@ -102,8 +149,11 @@ fn Site.write(edit self, work: Work<Int, Bool>, outcome: Outcome) -> Worker {
 // Lets the workers run, with nothing more going wrong, until they have nothing to do.
 fn Site.run_until_done(edit self) {
   if not @is_in_reach { @regain_contact() }
-  while not @map.is_done() or @workers.any(worker => worker is not :idle) {
+  while not @map.is_done()
+      or @workers.any(worker => worker is not :idle)
+      or @listings[whole_device] is not none {
     for id in 0..2 { @advance(id) }
+    if @listings[whole_device] is not none { _ = @advance_listing(whole_device, KeyRange {}) }
   }
 }
 
@@ -113,15 +163,15 @@ fn Site.expect_to_end_as_wanted(self) {
   expect later.device == [@map.wanted(0), @map.wanted(1)]
 }
 
-fn settled_site() -> Site {
-  var site = Site {}
+fn settled_site(uses_looks: Bool) -> Site {
+  var site = Site { uses_looks }
   site.map.want(0, true)
   site.run_until_done()
   site
 }
 
 test "a removal that timed out isn't lost" {
-  var site = settled_site()
+  var site = settled_site(each(false, true))
   site.map.unwant(0)
   site.advance(0)
   site.advance(0, :timed_out_before_write)
@@ -129,14 +179,14 @@ test "a removal that timed out isn't lost" {
 }
 
 test "a key that is unwanted while its device is out of reach is still removed" {
-  var site = settled_site()
+  var site = settled_site(each(false, true))
   site.lose_contact()
   site.map.unwant(0)
   site.expect_to_end_as_wanted()
 }
 
 test "a late write of an old value is undone, even if it lands during its successor's work" {
-  var site = Site {}
+  var site = Site { uses_looks: each(false, true) }
   site.map.want(0, true)
   site.advance(0)
   site.give_up_on(0)
@@ -147,7 +197,7 @@ test "a late write of an old value is undone, even if it lands during its succes
 }
 
 test "a write by a worker of the old map is undone, even if it lands during the new map's work" {
-  var site = Site {}
+  var site = Site { uses_looks: each(false, true) }
   site.map.want(0, true)
   site.advance(0)
   site.replace_map()
@@ -165,6 +215,7 @@ type Event =
   | give_up_on(SmallKey)
   | toggle_contact
   | replace_map
+  | advance_listing
 
 fn Site.apply(edit self, event: Event) {
   match event {
@@ -175,19 +226,22 @@ fn Site.apply(edit self, event: Event) {
     :give_up_on(key) => @give_up_on(key)
     :toggle_contact => if @is_in_reach { @lose_contact() } else { @regain_contact() }
     :replace_map => @replace_map()
+    :advance_listing => if @uses_looks and @is_in_reach {
+      _ = @advance_listing(whole_device, KeyRange {})
+    }
   }
 }
 
 test "whatever goes wrong, the device ends up as wanted" (events: List<Event>) {
-  var site = settled_site()
+  var site = settled_site(each(false, true))
   for event in events {
     site.apply(event)
     site.expect_to_end_as_wanted()
   }
 }
 
-// Tells apart any two sites that could behave differently at key 0. The ids of attempts and the
-// names of maps are left out, or there would be no end to them.
+// Tells apart any two sites that could behave differently at key 0. The ids of attempts and looks
+// and the names of maps are left out, or there would be no end to them.
 fn Site.fingerprint(self) -> Text {
   workers = @workers.map(worker => match worker {
     :idle => "idle"
@@ -197,7 +251,22 @@ fn Site.fingerprint(self) -> Text {
     :late(_) => "late"
   })
 
-  "{(@map.wanted(0), @map.observed(0), @map.work_count(), @device[0], @is_in_reach, workers)}"
+  listings = @listings.map(listing => listing.map(open => @describe_listing(open)))
+  map = (@map.wanted(0), @map.observed(0), @map.work_count())
+  "{(map, @device[0], @is_in_reach, workers, listings)}"
+}
+
+fn Site.describe_listing(self, listing: Listing) -> Text {
+  stage = if listing.found is none { "opened" } else { "read" }
+  var map = copy @map
+  other_value = @map.observed(0) != :present(true)
+  map.report_page(listing.look, KeyRange {}, Map.of_pairs([(0, other_value)])) catch :wrong_map {
+    return "{stage}, for an old map"
+  }
+
+  if map.observed(0) == @map.observed(0) { return "{stage}, with newer news" }
+  earlier = @listings.map(other => other is some(open) and open.opened_at < listing.opened_at)
+  "{stage}, after {earlier}, with {[listing.found?.get(0)]}"
 }
 
 fn Site.describe(self, work: Work<Int, Bool>) -> Text {
@@ -207,7 +276,11 @@ fn Site.describe(self, work: Work<Int, Bool>) -> Text {
 }
 
 // A late write takes more events in just the right order than a generated list tends to have.
-test "every state that two workers can get one key into ends with the device as wanted" {
+fn expect_every_state_to_end_as_wanted(
+  take first: Site,
+  worker_count: Int,
+  lists_device_slowly: Bool,
+) {
   var events: List<Event> = [
     :want(0, true),
     :want(0, false),
@@ -216,17 +289,38 @@ test "every state that two workers can get one key into ends with the device as 
     :toggle_contact,
     :replace_map,
   ]
-  for outcome in Outcome.all { events.append([:advance(0, outcome), :advance(1, outcome)]) }
+  if lists_device_slowly { events.push(:advance_listing) }
+  for outcome in Outcome.all {
+    for id in 0..worker_count { events.push(:advance(id, outcome)) }
+  }
 
-  var seen = Set<Text>(), waiting: List<Site> = [Site {}]
+  var seen = Set<Text>(), waiting: List<Site> = [first]
   while waiting.pop() is some(site) {
     for event in events {
       var next = copy site
       next.apply(event)
+      while not lists_device_slowly and next.listings[whole_device] is not none {
+        _ = next.advance_listing(whole_device, KeyRange {})
+      }
+
       if seen.add(next.fingerprint()) {
         next.expect_to_end_as_wanted()
         waiting.push(next)
       }
     }
   }
+}
+
+test "every state that two workers can get one key into ends with the device as wanted" {
+  set_time_limit(120s)
+  expect_every_state_to_end_as_wanted(
+    Site { uses_looks: each(false, true) },
+    2,
+    lists_device_slowly: false,
+  )
+}
+
+// With a second worker there are 900,000 states, which take two minutes.
+test "so does every state that one worker and a slow listing of the device can get it into" {
+  expect_every_state_to_end_as_wanted(Site { uses_looks: true }, 1, lists_device_slowly: true)
 }

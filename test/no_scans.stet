@@ -1,6 +1,8 @@
 // Times each call on a small map and on one that is a thousand times as large, in which every list
 // is long. A call that only searches takes a few times as long there, and one that scans takes
 // hundreds of times as long. Since only the ratio counts, the machine's speed doesn't matter.
+//
+// It does that with no look open, and again with an open look and news for each shelf.
 
 import reconcile { KeyRange, Status, WantedMap }
 
@@ -22,6 +24,8 @@ type Probe =
   | refused_listing
   | start_and_release
   | start_and_finish
+  | open_and_close_look
+  | report_pages
 
 // Each shelf has a key of every status, a key that is being worked on, a listed range of its own,
 // and keys to spare. These are their places on it.
@@ -38,10 +42,11 @@ fn between(low: Int, high: Int) -> KeyRange<Int> {
   KeyRange { low: :included(low), high: :included(high) }
 }
 
-fn rack_of(shelf_count: Int) -> Rack {
+fn rack_of(shelf_count: Int, has_looks: Bool) -> Rack {
   var rack = Rack.new()
   for shelf in 0..shelf_count {
     base = shelf * shelf_size
+    if has_looks { _ = rack.open_look(KeyRange {}) }
     for place in [settled, different, missing, started, unknown] { rack.want(base + place, 1) }
     listing =
       Map<Int, Int>.of_pairs([(base + settled, 1), (base + different, 2), (base + surplus, 1)])
@@ -65,6 +70,7 @@ fn run(probe: Probe, edit rack: Rack, base: Int) {
     :read_counts => {
       for status in Status.all { check(rack.count(status) >= small_size) }
       check(rack.ready_count() == 4 * rack.work_count() and not rack.is_done())
+      check(rack.look_count() == 0 or rack.look_count() == rack.work_count())
     }
     :read_page => for status in Status.all { check(rack.keys(status, 1, base - 1).size == 1) }
     :read_next => check(rack.next(1, base) == [base + different] and rack.next(1) == [different])
@@ -94,6 +100,18 @@ fn run(probe: Probe, edit rack: Rack, base: Int) {
       rack.finish(rack.start(base + different))
       rack.report(base + different, 2)
     }
+    :open_and_close_look => rack.close_look(rack.open_look(KeyRange {}))
+    :report_pages => {
+      range = between(base + unknown, base + spare)
+      older = rack.open_look(KeyRange {})
+      newer = rack.open_look(range)
+      rack.report_page(newer, KeyRange {}, Map.of_pairs([(base + spare, 1)]))
+      rack.report_page(older, range, Map())
+      check(rack.status(base + spare) == :surplus)
+      rack.close_look(older)
+      rack.close_look(newer)
+      rack.forget_range(range)
+    }
   }
 }
 
@@ -114,12 +132,17 @@ fn best_time(probe: Probe, edit rack: Rack, shelf_count: Int) -> Duration {
   best
 }
 
-fn main() {
-  var small = rack_of(small_size), large = rack_of(large_size)
+fn compare_sizes(has_looks: Bool) {
+  Console.print(if has_looks { "With open looks:" } else { "With no open look:" })
+  var small = rack_of(small_size, has_looks), large = rack_of(large_size, has_looks)
   for probe in Probe.all {
     on_small = best_time(probe, edit small, small_size)
     on_large = best_time(probe, edit large, large_size)
     Console.print("{probe.name}: {on_small} on the small map, and {on_large} on the large one")
     if on_large > on_small * max_ratio { panic("{probe.name} seems to scan the map") }
   }
+}
+
+fn main() {
+  for has_looks in [false, true] { compare_sizes(has_looks) }
 }

@@ -450,9 +450,9 @@ fn WantedMap.check_open(self, look: Look<K>) fails LookRefusal {
 
 // Judges absent the keys that a look's page covers and leaves out, unless they have newer news.
 fn WantedMap.set_unlisted(edit self, look_id: Int, range: KeyRange<K>, listing: Map<K, V>) {
-  named = @looks.news.keys_named_after(range, look_id)
+  named = @looks.keys_named_after(look_id, range)
   forgotten = named.filter(key => @observed(key) is :unknown)
-  for part in @looks.news.parts_not_covered_after(range, look_id) { @sides.set_covered(part, true) }
+  for part in @looks.parts_not_covered_after(look_id, range) { @sides.set_covered(part, true) }
 
   // Now that the keys around them are absent, a key that was forgotten since needs a row to say so,
   // and one that is known to be absent no longer does.

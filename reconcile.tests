@@ -1,5 +1,3 @@
-import ./news
-
 test "a key moves among the lists as either side changes" {
   var map = WantedMap<Text, Int>.new()
   map.want("lamp", 80)
@@ -119,7 +117,7 @@ test "news is kept only while a look that was open when it came is still open" {
   map.report(1, 1)
   map.forget_range(KeyRange { low: :included(5) })
   first = map.open_look(KeyRange {})
-  expect news.entry_count(map.looks.news) == 0
+  expect looks.news_count(map.looks) == 0
 
   second = map.open_look(KeyRange {})
   map.report(1, 1)
@@ -127,11 +125,11 @@ test "news is kept only while a look that was open when it came is still open" {
   map.report_page(second, KeyRange { high: :included(3) }, Map())
   _ = map.open_look(KeyRange {})
   for look in each([first, second], [second, first]) {
-    expect news.entry_count(map.looks.news) > 0
+    expect looks.news_count(map.looks) > 0
     map.close_look(look)
   }
 
-  expect news.entry_count(map.looks.news) == 0
+  expect looks.news_count(map.looks) == 0
 }
 
 test "memory doesn't grow while looks forever overlap, and keys come and go" {
@@ -147,7 +145,7 @@ test "memory doesn't grow while looks forever overlap, and keys come and go" {
     map.close_look(replace(edit older, newer))
 
     // This round's key is left, and the two ends of its listing, which are kept twice.
-    expect news.entry_count(map.looks.news) == 5
+    expect looks.news_count(map.looks) == 5
     expect sides.row_count(map.sides) == 0 and sides.cut_count(map.sides) == 0
   }
 }

@@ -1,7 +1,7 @@
 // The looks that are open, and the news that has come since the oldest of them was opened.
 
 import sorted { SortedMap }
-import ./key_range { KeyRange }
+import ./key_range { KeyRange, is_in_any }
 import ./news { News }
 
 // Ids count up, so a look that was opened later has a greater one.
@@ -12,11 +12,14 @@ pub type Looks<K: Key + Ordered + Copy + Owned> {
 }
   claim @ranges.is_valid()
   claim every id: Int {
-    if @ranges.value_of(id) is not none { id < @next_id }
+    if @ranges.value_of(id) is not none { 0 <= id < @next_id }
   }
+  claim (@news is none) == (@ranges.size == 0)
+  claim @next_id >= 0 and every key: K { @stamp(key) <= @next_id }
 
 pub fn Looks.new() -> Looks<K> {
   claim every id: Int { not result.is_open(id) }
+  claim every key: K { not result.was_named_last(key) }
 
   Looks { ranges: SortedMap.new(), next_id: 0, news: none }
 }
@@ -25,6 +28,9 @@ pub fn Looks.new() -> Looks<K> {
 pub fn Looks.open(edit self, range: KeyRange<K>) -> Int {
   claim result == old @next_id and @next_id == result + 1
   claim @has_set_range(old self, result, range)
+  claim every key: K {
+    @stamp(key) == (old self).stamp(key) and @was_named_last(key) == (old self).was_named_last(key)
+  }
 
   id = @next_id
   @next_id += 1
@@ -35,6 +41,13 @@ pub fn Looks.open(edit self, range: KeyRange<K>) -> Int {
 
 pub fn Looks.close(edit self, id: Int) {
   claim @has_set_range(old self, id, none) and @next_id == old @next_id
+  claim every other: Int, key: K {
+    if @is_open(other) { (@stamp(key) > other) == ((old self).stamp(key) > other) }
+  }
+
+  claim every key: K {
+    if @was_named_last(key) { (old self).was_named_last(key) }
+  }
 
   _ = @ranges.remove(id)
   if @ranges.first() is some(oldest) and edit @news is some(news) {
@@ -45,31 +58,82 @@ pub fn Looks.close(edit self, id: Int) {
 }
 
 pub fn Looks.has_newer_news(self, id: Int, key: K) -> Bool {
+  claim if @is_open(id) { result == (@stamp(key) > id) }
+
   @news is some(news) and news.stamp(key) > id
 }
 
 // Returns the keys in a range that news which is newer than a look has named one by one.
 pub fn Looks.keys_named_after(self, id: Int, range: KeyRange<K>) -> List<K> {
+  claim every key in result { range.has(key) and @stamp(key) > id }
+  claim every key: K {
+    if range.has(key) and @was_named_last(key) and @stamp(key) > max(id, 0) { result.has(key) }
+  }
+
   if @news is some(news) { news.keys_named_after(range, id) } else { [] }
 }
 
 // Returns the parts of a range for which a look has no newer news of a whole range.
 pub fn Looks.parts_not_covered_after(self, id: Int, range: KeyRange<K>) -> List<KeyRange<K>> {
+  claim every key: K {
+    if range.has(key) and @stamp(key) <= id { is_in_any(result, key) }
+  }
+
+  claim every key: K {
+    if is_in_any(result, key) {
+      range.has(key) and (@stamp(key) <= max(id, 0) or @was_named_last(key))
+    }
+  }
+
   if @news is some(news) { news.parts_not_covered_after(range, id) } else { [range] }
 }
 
 // Notes news of a key, which is newer than every open look.
 pub fn Looks.note_key(edit self, key: K) {
+  claim @has_the_same_looks_as(old self)
+  claim every id: Int, other: K {
+    if @is_open(id) {
+      (@stamp(other) > id) == (other == key or (old self).stamp(other) > id)
+    }
+  }
+
+  claim every other: K {
+    other == key or @was_named_last(other) == (old self).was_named_last(other)
+  }
+
   if edit @news is some(news) { news.note_key(key, @next_id) }
 }
 
 // Notes news of a whole range, which is newer than every open look.
 pub fn Looks.note_range(edit self, range: KeyRange<K>) {
+  claim @has_the_same_looks_as(old self)
+  claim every id: Int, key: K {
+    if @is_open(id) {
+      (@stamp(key) > id) == (range.has(key) or (old self).stamp(key) > id)
+    }
+  }
+
+  claim every key: K {
+    if @was_named_last(key) { (old self).was_named_last(key) and not range.has(key) }
+  }
+
   if edit @news is some(news) { news.note_range(range, @next_id) }
 }
 
 // Notes a page of an open look, which is news only to the looks that were opened before that one.
 pub fn Looks.note_page(edit self, id: Int, range: KeyRange<K>) {
+  proved require @is_open(id)
+  claim @has_the_same_looks_as(old self)
+  claim every other: Int, key: K {
+    if @is_open(other) {
+      (@stamp(key) > other) == ((other < id and range.has(key)) or (old self).stamp(key) > other)
+    }
+  }
+
+  claim every key: K {
+    if @was_named_last(key) { (old self).was_named_last(key) }
+  }
+
   if @ranges.first() is some(oldest) and oldest.key < id and edit @news is some(news) {
     news.note_range(range, id)
   }
@@ -78,6 +142,18 @@ pub fn Looks.note_page(edit self, id: Int, range: KeyRange<K>) {
 // The claims above are written in these terms.
 
 pub spec fn Looks.is_open(self, id: Int) -> Bool { @ranges.value_of(id) is not none }
+
+pub spec fn Looks.stamp(self, key: K) -> Int {
+  if @news is some(news) { news.stamp(key) } else { 0 }
+}
+
+pub spec fn Looks.was_named_last(self, key: K) -> Bool {
+  @news is some(news) and news.was_named_last(key)
+}
+
+pub spec fn Looks.has_the_same_looks_as(self, was: Looks<K>) -> Bool {
+  identical(@ranges, was.ranges) and @next_id == was.next_id
+}
 
 pub spec fn Looks.has_set_range(self, was: Looks<K>, id: Int, range: KeyRange<K>?) -> Bool {
   @ranges.value_of(id) == range and every other: Int {

@@ -17,7 +17,7 @@ pub type News<K: Key + Ordered + Copy + Owned> {
 }
 
 pub fn News.new() -> News<K> {
-  claim every key: K { result.stamp(key) == 0 }
+  claim every key: K { result.stamp(key) == 0 and not result.was_named_last(key) }
 
   News { of_keys: Stamps.new(), of_ranges: RangeMap.new(0), range_ends: Stamps.new() }
 }
@@ -27,24 +27,78 @@ pub fn News.stamp(self, key: K) -> Int { max(@of_keys.get(key) else 0, @of_range
 
 // Returns the keys in a range that news with a greater stamp has named one by one.
 pub fn News.keys_named_after(self, range: KeyRange<K>, stamp: Int) -> List<K> {
+  claim every key: K {
+    result.has(key) == (range.has(key) and @is_named_after(key, stamp))
+  }
+
   @of_keys.keys_above(range, stamp)
 }
 
 // Returns the parts of a range that no news of a whole range has covered with a greater stamp.
 pub fn News.parts_not_covered_after(self, range: KeyRange<K>, stamp: Int) -> List<KeyRange<K>> {
+  claim every key: K {
+    is_in_any(result, key) == (range.has(key) and not @is_covered_after(key, stamp))
+  }
+
   @of_ranges.parts_at_most(range, stamp)
 }
 
-pub fn News.note_key(edit self, key: K, stamp: Int) { @of_keys.raise(key, stamp) }
+pub fn News.note_key(edit self, key: K, stamp: Int) {
+  proved require stamp >= 0
+  claim every other: K {
+    @stamp(other)
+      == if other == key { max((old self).stamp(key), stamp) } else { (old self).stamp(other) }
+  }
+
+  claim every other: K {
+    other == key or @was_named_last(other) == (old self).was_named_last(other)
+  }
+
+  @of_keys.raise(key, stamp)
+}
 
 pub fn News.note_range(edit self, range: KeyRange<K>, stamp: Int) {
-  for part in @parts_not_covered_after(range, stamp) { @of_ranges.set(part, stamp) }
+  claim every key: K {
+    @stamp(key)
+      == if range.has(key) { max((old self).stamp(key), stamp) } else { (old self).stamp(key) }
+  }
+
+  claim every key: K {
+    if @was_named_last(key) {
+      (old self).was_named_last(key) and (not range.has(key) or @stamp(key) > stamp)
+    }
+  }
+
+  @of_ranges.raise(range, stamp)
   if cut_below(range.low) is some(cut) { @range_ends.raise(cut, stamp) }
   if cut_above(range.high) is some(cut) { @range_ends.raise(cut, stamp) }
 }
 
 // Frees the news whose stamp is no more than a limit. Its keys are left with some stamp like that.
 pub fn News.free_at_most(edit self, limit: Int) {
+  claim if limit >= 0 {
+    every key: K { max(@stamp(key), limit) == max((old self).stamp(key), limit) }
+  }
+
+  claim every key: K {
+    if @was_named_last(key) { (old self).was_named_last(key) }
+  }
+
   _ = @of_keys.remove_at_most(limit)
   for cut in @range_ends.remove_at_most(limit) { @of_ranges.merge_at(cut, limit) }
+}
+
+// The claims above are written in these terms.
+
+pub spec fn News.is_named_after(self, key: K, stamp: Int) -> Bool {
+  @of_keys.get(key) is some(named) and named > stamp
+}
+
+pub spec fn News.is_covered_after(self, key: K, stamp: Int) -> Bool {
+  @of_ranges.value_of(key) > stamp
+}
+
+// Whether a key's newest news named it, and wasn't of a whole range.
+pub spec fn News.was_named_last(self, key: K) -> Bool {
+  @is_named_after(key, @of_ranges.value_of(key))
 }

@@ -4,7 +4,7 @@
 // The calls here take any arguments, so this refuses a `require` that a user could break.
 must only panic explicitly
 
-import ./reconcile { KeyRange, Status, WantedMap, Work, with_prefix }
+import ./reconcile { KeyRange, Look, Status, WantedMap, Work, with_prefix }
 
 pub type Files = WantedMap<Text, Int>
 
@@ -19,8 +19,11 @@ pub type Call =
   | start(Text)
   | finish(Work<Text, Int>)
   | release(Work<Text, Int>)
+  | open_look(KeyRange<Text>)
+  | report_page(Look<Text>, KeyRange<Text>, Map<Text, Int>)
+  | close_look(Look<Text>)
 
-// A key is judged absent only by an explicit report, or by a complete listing that covers it.
+// A key is judged absent only by an explicit report, or by a listing or a page that covers it.
 pub fn is_absent_only_if_told(name: Str, calls: [Call], key: Text) -> Files {
   claim if result.observed(key) is :absent or result.status(key) == :missing {
     any call in calls { says_absent(call, name, key) }
@@ -119,7 +122,7 @@ pub fn keeps_a_row_only_if_needed(name: Str, calls: [Call], key: Text) -> Files 
   var files = Files.new(name)
   for at, call in calls {
     invariant files.has_no_needless_row()
-    invariant if files.is_singled_out(key) {
+    invariant if files.is_singled_out(key) or files.was_forgotten_by_name(key) {
       any earlier in calls[..at] { singles_out(earlier, name, key) }
     }
 
@@ -184,8 +187,8 @@ pub fn is_never_stuck(files: Files) -> Bool {
   files.is_done() or not files.next(1).is_empty() or not files.all_work().is_empty()
 }
 
-// No edit hangs. It can't also be claimed never to panic, since its counts of keys and attempts
-// have no limit but their types'. test/no_panics.sh checks that nothing else can.
+// No edit hangs. It can't also be claimed never to panic, since its counts of keys, attempts and
+// looks have no limit but their types'. test/no_panics.sh checks that nothing else can.
 pub fn every_edit_ends(edit files: Files, call: Call) {
   claim terminates
 
@@ -200,6 +203,7 @@ pub fn every_read_returns(files: Files, key: Text, status: Status, limit: Size, 
   _ = (files.keys(status, limit, after), files.count(status))
   _ = (files.next(limit, after), files.ready_count(), files.is_done())
   _ = (files.work_on(key), files.all_work(), files.work_count(), files.name())
+  _ = (files.all_looks(), files.look_count())
 }
 
 // Finishing a removal is an explicit report that the key is gone, unless it was another map's.
@@ -207,6 +211,8 @@ spec fn says_absent(call: Call, map_name: Str, key: Text) -> Bool {
   match call {
     :report_absent(reported) => reported == key
     :report_listing(range, listing) => range.has(key) and not listing.has(key)
+    :report_page(look, range, listing) =>
+      look.map_name == map_name and look.range.has(key) and range.has(key) and not listing.has(key)
     :finish(work) => work.map_name == map_name and work.key == key and work.wanted is none
     else => false
   }
@@ -248,7 +254,15 @@ fn make(edit files: Files, call: Call) {
   claim if (old files).has_no_needless_row() { files.has_no_needless_row() }
   claim every key: Text {
     if files.is_singled_out(key) {
-      (old files).is_singled_out(key) or singles_out(call, files.name(), key)
+      (old files).is_singled_out(key)
+        or singles_out(call, files.name(), key)
+        or (call is :report_page(_, _, _) and (old files).was_forgotten_by_name(key))
+    }
+  }
+
+  claim every key: Text {
+    if files.was_forgotten_by_name(key) {
+      (old files).was_forgotten_by_name(key) or singles_out(call, files.name(), key)
     }
   }
 
@@ -263,5 +277,8 @@ fn make(edit files: Files, call: Call) {
     :start(key) => _ = files.start(key) catch _ { return }
     :finish(work) => files.finish(work) catch _ {}
     :release(work) => files.release(work) catch _ {}
+    :open_look(range) => _ = files.open_look(range)
+    :report_page(look, range, listing) => files.report_page(look, range, listing) catch _ {}
+    :close_look(look) => files.close_look(look) catch _ {}
   }
 }

@@ -44,6 +44,27 @@ pub fn RangeMap.set(edit self, range: KeyRange<K>, value: T) {
   if end is some(high) { @remove_if_needless(high) }
 }
 
+// Gives every key in a range this value, unless it has a greater one.
+pub fn RangeMap.raise(edit self, range: KeyRange<K>, value: T) {
+  claim every key: K {
+    @value_of(key)
+      == if range.has(key) {
+        max((old self).value_of(key), value)
+      } else {
+        (old self).value_of(key)
+      }
+  }
+
+  parts = @parts_at_most(range, value)
+  for at, part in parts {
+    invariant every key: K {
+      @value_of(key) == if is_in_any(parts[..at], key) { value } else { (old self).value_of(key) }
+    }
+
+    @set(part, value)
+  }
+}
+
 // Removes a cut if the values on both its sides are no more than a limit, so that the keys after it
 // get the value of those before.
 pub fn RangeMap.merge_at(edit self, cut: Cut<K>, limit: T) {
@@ -61,27 +82,45 @@ pub fn RangeMap.parts_at_most(self, range: KeyRange<K>, limit: T) -> List<KeyRan
     is_in_any(result, key) == (range.has(key) and @value_of(key) <= limit)
   }
 
-  var inside = @cuts.iter(), value = @first
-  if cut_below(range.low) is some(start) {
-    inside = inside.greater_than(start)
-    value = @value_at(start)
-  }
-
-  if cut_above(range.high) is some(end) { inside = inside.less_than(end) }
-
-  var parts = List<KeyRange<K>>(), low = range.low
-  for entry in copy inside {
-    (key, is_after) = entry.key
-    if value <= limit {
-      parts.push(KeyRange { low, high: if is_after { :included(key) } else { :excluded(key) } })
+  start = cut_below(range.low)
+  cuts = @cuts_inside(start, cut_above(range.high))
+  var parts = List<KeyRange<K>>(), rest = copy range
+  var value = if start is some(cut) { @value_at(cut) } else { @first }
+  for at, cut in cuts {
+    invariant rest.high == range.high
+    invariant cut_below(rest.low) == if at == 0 { start } else { some(cuts[at - 1]) }
+    invariant value == @state_from(cut_below(rest.low))
+    invariant every key: K {
+      is_in_any(parts, key) == (range.has(key) and not rest.has(key) and @value_of(key) <= limit)
     }
 
-    low = if is_after { :excluded(key) } else { :included(key) }
-    value = entry.value
+    proof @is_level_between(cut_below(rest.low), cut)
+    part = split_off(edit rest, cut)
+    if value <= limit { parts.push(part) }
+    value = @value_at(cut)
   }
 
-  if value <= limit { parts.push(KeyRange { low, high: range.high }) }
+  proof @is_level_between(cut_below(rest.low), cut_above(rest.high))
+  if value <= limit { parts.push(rest) }
   parts
+}
+
+// Returns the cuts that lie strictly between two places, in ascending order.
+fn RangeMap.cuts_inside(self, start: Cut<K>?, end: Cut<K>?) -> List<Cut<K>> {
+  claim every cut in result { is_between(cut, start, end) and start != cut }
+  claim every cut: Cut<K> {
+    if is_between(cut, start, end) and start != cut and @has_cut(cut) { result.has(cut) }
+  }
+
+  claim every j in 0..result.size {
+    every i in 0..j { result[i] < result[j] }
+  }
+
+  var entries = @cuts.iter()
+  if start is some(low) { entries = entries.greater_than(low) }
+  if end is some(high) { entries = entries.less_than(high) }
+  proof entries.is_ascending_when_valid()
+  entries.map((cut, _) => cut)
 }
 
 fn RangeMap.value_at(self, cut: Cut<K>) -> T {
@@ -175,6 +214,16 @@ pub fn cut_above<K: Copy + Owned>(high: Bound<K>) -> Cut<K>? {
   }
 }
 
+// Removes the keys before a cut from a range, and returns them. The cut has to be inside the range.
+fn split_off<K: Key + Ordered + Copy + Owned>(edit range: KeyRange<K>, cut: Cut<K>) -> KeyRange<K> {
+  claim result.low == old range.low and cut_above(result.high) == cut
+  claim cut_below(range.low) == cut and range.high == old range.high
+
+  (key, is_after) = cut
+  low = replace(edit range.low, if is_after { :excluded(key) } else { :included(key) })
+  KeyRange { low, high: if is_after { :included(key) } else { :excluded(key) } }
+}
+
 // The claims above are written in these terms.
 
 pub spec fn RangeMap.value_of(self, key: K) -> T { @state((key, false)) }
@@ -209,6 +258,24 @@ proof fn RangeMap.floor_is_nearest(self, place: Cut<K>) {
     if @has_cut(cut) and cut <= place {
       floor(@cuts.entries(), place) is some(nearest) and cut <= nearest
     }
+  }
+}
+
+spec fn RangeMap.state_from(self, start: Cut<K>?) -> T {
+  if start is some(cut) { @state(cut) } else { @first }
+}
+
+// The value only changes at a cut.
+proof fn RangeMap.is_level_between(self, start: Cut<K>?, end: Cut<K>?) {
+  require every cut: Cut<K> {
+    if is_between(cut, start, end) and @has_cut(cut) { start == cut }
+  }
+
+  claim every key: K {
+    if is_between((key, false), start, end) { @value_of(key) == @state_from(start) }
+  } by {
+    @floor_is_nearest((key, false))
+    if start is some(low) { @floor_is_nearest(low) }
   }
 }
 

@@ -57,6 +57,19 @@ pub type WantedMap<K: Key + Ordered + Copy + Owned, V: Equal + Copy + Owned> {
   // An id is never used twice, so old work can't be mistaken for a later attempt at its key.
   claim every pub method { @revives_no_work_of(old self) }
 
+  // Likewise for the open looks. Wanting, unwanting, starting and releasing are no news to them.
+  claim every pub method except [open_look, close_look] { @looks.has_the_same_looks_as(old @looks) }
+  claim every pub method except [
+    report,
+    report_absent,
+    report_listing,
+    report_page,
+    forget,
+    forget_range,
+    finish,
+  ] { @has_the_same_news_as(old self) }
+  claim every pub method { @reopens_no_look_of(old self) }
+
   // A key's row is freed as soon as it has nothing to say. This can't be claimed of every value,
   // since a listing covers its range first, and frees the rows afterward.
   claim every pub method {
@@ -121,6 +134,7 @@ pub fn WantedMap.new(name: Str = "") -> WantedMap<K, V> {
   }
 
   claim result.has_no_needless_row()
+  claim result.look_count() == 0
 
   WantedMap {
     name,
@@ -226,6 +240,19 @@ pub fn WantedMap.look_count(self) -> Size { @looks.ranges.size }
 
 // Returns the open looks, oldest first, so that one which was lost can be closed.
 pub fn WantedMap.all_looks(self) -> List<Look<K>> {
+  claim result.size == @look_count()
+  claim every look in result { @is_open(look) and @range_of(look) == look.range }
+  claim every look: Look<K> {
+    if @is_open(look) {
+      any listed in result { listed.id == look.id }
+    }
+  }
+
+  claim every j in 0..result.size {
+    every i in 0..j { result[i].is_older_than(result[j]) }
+  }
+
+  proof @looks.ranges.is_ascending_when_valid()
   @looks.ranges.iter().map((id, range) => Look { range, map_name: @name, id })
 }
 
@@ -246,6 +273,7 @@ pub fn WantedMap.unwant(edit self, key: K) {
 // Reports that a key exists, with this value.
 pub fn WantedMap.report(edit self, key: K, take value: V) {
   claim @has_set_observed(old self, key, :present(old value))
+  claim @has_noted_key(old self, key)
 
   @looks.note_key(key)
   @set_observed(key, :present(value))
@@ -254,6 +282,7 @@ pub fn WantedMap.report(edit self, key: K, take value: V) {
 // Reports that a key doesn't exist.
 pub fn WantedMap.report_absent(edit self, key: K) {
   claim @has_set_observed(old self, key, :absent)
+  claim @has_noted_key(old self, key)
 
   @looks.note_key(key)
   @set_observed(key, :absent)
@@ -263,6 +292,7 @@ pub fn WantedMap.report_absent(edit self, key: K) {
 // won't offer its removal, and `is_done` won't wait for that.
 pub fn WantedMap.forget(edit self, key: K) {
   claim @has_set_observed(old self, key, :unknown)
+  claim @has_noted_key(old self, key)
 
   @looks.note_key(key)
   @set_observed(key, :unknown)
@@ -286,6 +316,7 @@ pub fn WantedMap.report_listing(edit self, range: KeyRange<K>, listing: Map<K, V
     }
   }
 
+  claim if succeeds { @has_noted_range(old self, range) }
   claim if succeeds { @keeps_only_keys_with_a_status(range) }
   claim every key: K {
     if @is_singled_out(key) { (old self).is_singled_out(key) }
@@ -330,6 +361,7 @@ pub fn WantedMap.forget_range(edit self, range: KeyRange<K>) {
     }
   }
 
+  claim @has_noted_range(old self, range)
   claim @keeps_only_keys_with_a_status(range)
 
   @looks.note_range(range)
@@ -383,6 +415,8 @@ pub fn WantedMap.finish(edit self, work: Work<K, V>) fails WorkRefusal {
     )
   }
 
+  claim if succeeds { @has_noted_key(old self, work.key) }
+
   // Outdated work never settles a key, and the key is given out again.
   claim if succeeds and work.wanted != @wanted(work.key) {
     @status(work.key) != :settled and @is_ready(work.key)
@@ -412,6 +446,16 @@ pub fn WantedMap.release(edit self, work: Work<K, V>) fails WorkRefusal {
 // Says that a listing of a range is about to begin, so call it before you ask the device. Close the
 // look however the listing ends, since the map remembers news for as long as it's open.
 pub fn WantedMap.open_look(edit self, range: KeyRange<K>) -> Look<K> {
+  claim result.range == range and result.map_name == @name() and @range_of(result) == range
+  claim every key: K { not @has_newer_news(result, key) }
+  claim every other: Look<K> {
+    other.id == result.id or @range_of(other) == (old self).range_of(other)
+  }
+
+  claim every other: Look<K> {
+    if (old self).is_open(other) or (old self).has_closed(other) { other.is_older_than(result) }
+  }
+
   Look { range, map_name: @name, id: @looks.open(range) }
 }
 
@@ -419,19 +463,60 @@ pub fn WantedMap.open_look(edit self, range: KeyRange<K>) -> Look<K> {
 // was opened, so it leaves alone the keys that have newer news, and those outside the look's range.
 pub fn WantedMap.report_page(edit self, look: Look<K>, range: KeyRange<K>, listing: Map<K, V>)
     fails LookRefusal | OutsideRange {
+  claim if look.map_name != @name() {
+    fails :wrong_map
+  } else if not (old self).is_open(look) {
+    fails :already_closed
+  } else if any key, _ in listing { not (look.range.has(key) and range.has(key)) } {
+    fails OutsideRange
+  } else {
+    succeeds
+  }
+
+  claim if fails { identical(self, old self) }
+  claim if succeeds {
+    every key: K {
+      if not (look.range.has(key) and range.has(key)) or (old self).has_newer_news(look, key) {
+        identical(@observed(key), (old self).observed(key))
+      } else if listing.get(key) is some(value) {
+        identical(@observed(key), :present(value))
+      } else {
+        @observed(key) is :absent
+      }
+    }
+  }
+
+  claim if succeeds { @has_noted_page(old self, look, range) }
+  claim every key: K {
+    if @is_singled_out(key) {
+      (old self).is_singled_out(key) or (old self).was_forgotten_by_name(key)
+    }
+  }
+
+  claim every key: K {
+    if @was_forgotten_by_name(key) { (old self).was_forgotten_by_name(key) }
+  }
+
   @check_open(look)
   covered = key_range.overlap(look.range, range)
   check_inside(covered, listing)
   @set_unlisted(look.id, covered, listing)
-  for key, value in listing {
-    if not @looks.has_newer_news(look.id, key) { @set_observed(key, :present(value)) }
-  }
-
+  @set_listed(look.id, listing)
   @looks.note_page(look.id, covered)
 }
 
 // Ends a look, whether it succeeded or not. Its pages stand, and it says nothing about other keys.
 pub fn WantedMap.close_look(edit self, look: Look<K>) fails LookRefusal {
+  claim succeeds == (old self).is_open(look)
+  claim if fails {
+    if look.map_name != @name() { fails :wrong_map } else { fails :already_closed }
+  }
+
+  claim if fails { identical(self, old self) } else { @has_closed(look) }
+  claim every other: Look<K> {
+    other.id == look.id or @range_of(other) == (old self).range_of(other)
+  }
+
   @check_open(look)
   @looks.close(look.id)
 }
@@ -450,9 +535,44 @@ fn WantedMap.check_open(self, look: Look<K>) fails LookRefusal {
 
 // Judges absent the keys that a look's page covers and leaves out, unless they have newer news.
 fn WantedMap.set_unlisted(edit self, look_id: Int, range: KeyRange<K>, listing: Map<K, V>) {
+  proved require @looks.is_open(look_id)
+  spec was = old self
+  claim @wants_the_same_as(was) and @has_the_same_work_as(was)
+  claim every key: K {
+    if not range.has(key) or was.looks.stamp(key) > look_id {
+      identical(@observed(key), was.observed(key))
+    } else {
+      @sides.is_covered(key) and (listing.has(key) or @observed(key) is :absent)
+    }
+  }
+
+  claim every key: K {
+    if @sides.is_covered(key) != was.sides.is_covered(key) {
+      @sides.is_covered(key)
+        and range.has(key)
+        and (was.looks.stamp(key) <= look_id or was.looks.was_named_last(key))
+    }
+  }
+
+  claim every key: K {
+    if @sides.has_needless_row(key) {
+      was.sides.has_needless_row(key) or (listing.has(key) and was.looks.stamp(key) <= look_id)
+    }
+  }
+
   named = @looks.keys_named_after(look_id, range)
   forgotten = named.filter(key => @observed(key) is :unknown)
-  for part in @looks.parts_not_covered_after(look_id, range) { @sides.set_covered(part, true) }
+  parts = @looks.parts_not_covered_after(look_id, range)
+  for at, part in parts {
+    invariant @wants_the_same_as(was)
+    invariant every key: K {
+      @sides.is_covered(key) == (was.sides.is_covered(key) or key_range.is_in_any(parts[..at], key))
+    }
+
+    invariant @sides.has_the_same_rows_as(was.sides)
+
+    @sides.set_covered(part, true)
+  }
 
   // Now that the keys around them are absent, a key that was forgotten since needs a row to say so,
   // and one that is known to be absent no longer does.
@@ -466,6 +586,40 @@ fn WantedMap.set_unlisted(edit self, look_id: Int, range: KeyRange<K>, listing: 
   })
 
   @set_each_observed(absent, :absent)
+}
+
+// Reports the keys that a look's page lists, unless they have newer news.
+fn WantedMap.set_listed(edit self, look_id: Int, listing: Map<K, V>) {
+  proved require @looks.is_open(look_id)
+  spec was = old self
+  claim @wants_the_same_as(was) and @has_the_same_work_as(was)
+  claim every key: K {
+    if listing.get(key) is some(value) and was.looks.stamp(key) <= look_id {
+      identical(@observed(key), :present(value))
+    } else {
+      identical(@observed(key), was.observed(key))
+    }
+  }
+
+  claim every key: K { @sides.is_covered(key) == was.sides.is_covered(key) }
+  claim every key: K {
+    if @sides.has_needless_row(key) { was.sides.has_needless_row(key) }
+  }
+
+  for key, value in listing {
+    invariant @wants_the_same_as(was) and @has_the_same_work_as(was)
+    invariant every other: K {
+      if listing.get(other) is some(listed)
+          and was.looks.stamp(other) <= look_id
+          and not _rest.has(other) {
+        identical(@observed(other), :present(listed))
+      } else {
+        identical(@observed(other), was.observed(other))
+      }
+    }
+
+    if not @looks.has_newer_news(look_id, key) { @set_observed(key, :present(value)) }
+  }
 }
 
 fn WantedMap.set_wanted(edit self, key: K, take wanted: V?) {
@@ -541,6 +695,34 @@ pub spec fn WantedMap.revives_no_work_of(self, was: WantedMap<K, V>) -> Bool {
   }
 }
 
+// The range that a look was opened at, or none if it isn't open on this map.
+pub spec fn WantedMap.range_of(self, look: Look<K>) -> KeyRange<K>? {
+  if look.map_name == @name { @looks.ranges.value_of(look.id) } else { none }
+}
+
+pub spec fn WantedMap.is_open(self, look: Look<K>) -> Bool {
+  look.map_name == @name and @looks.is_open(look.id)
+}
+
+pub spec fn WantedMap.has_closed(self, look: Look<K>) -> Bool {
+  look.map_name == @name and look.id < @looks.next_id and not @is_open(look)
+}
+
+pub spec fn WantedMap.reopens_no_look_of(self, was: WantedMap<K, V>) -> Bool {
+  every look: Look<K> { not was.has_closed(look) or @has_closed(look) }
+}
+
+pub spec fn Look.is_older_than(self, other: Look<K>) -> Bool { @id < other.id }
+
+pub spec fn WantedMap.has_newer_news(self, look: Look<K>, key: K) -> Bool {
+  @looks.stamp(key) > look.id
+}
+
+// Whether a key's newest news, as the open looks have it, is that it was given to `forget`.
+pub spec fn WantedMap.was_forgotten_by_name(self, key: K) -> Bool {
+  @looks.was_named_last(key) and @observed(key) is :unknown
+}
+
 pub spec fn WantedMap.has_row(self, key: K) -> Bool { @sides.has_row(key) }
 
 // Whether a single report has set a key apart from the range around it.
@@ -591,5 +773,41 @@ pub spec fn WantedMap.has_set_observed(
 pub spec fn WantedMap.has_set_work(self, was: WantedMap<K, V>, key: K, work: Work<K, V>?) -> Bool {
   identical(@work_on(key), work) and every other: K {
     other == key or identical(@work_on(other), was.work_on(other))
+  }
+}
+
+// Each of these says just which keys have gained newer news, and for which of the open looks.
+
+pub spec fn WantedMap.has_the_same_news_as(self, was: WantedMap<K, V>) -> Bool {
+  every look: Look<K>, key: K {
+    not @is_open(look) or @has_newer_news(look, key) == was.has_newer_news(look, key)
+  }
+}
+
+pub spec fn WantedMap.has_noted_key(self, was: WantedMap<K, V>, noted: K) -> Bool {
+  every look: Look<K>, key: K {
+    not @is_open(look)
+      or @has_newer_news(look, key) == (was.has_newer_news(look, key) or key == noted)
+  }
+}
+
+pub spec fn WantedMap.has_noted_range(self, was: WantedMap<K, V>, range: KeyRange<K>) -> Bool {
+  every look: Look<K>, key: K {
+    not @is_open(look)
+      or @has_newer_news(look, key) == (was.has_newer_news(look, key) or range.has(key))
+  }
+}
+
+pub spec fn WantedMap.has_noted_page(
+  self,
+  was: WantedMap<K, V>,
+  source: Look<K>,
+  range: KeyRange<K>,
+) -> Bool {
+  every look: Look<K>, key: K {
+    not @is_open(look)
+      or @has_newer_news(look, key)
+        == (was.has_newer_news(look, key)
+          or (look.is_older_than(source) and source.range.has(key) and range.has(key)))
   }
 }

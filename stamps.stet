@@ -53,13 +53,33 @@ pub fn Stamps.remove_at_most(edit self, limit: Int) -> List<K> {
   }
 
   var removed = List<K>()
-  while @by_stamp.first()?.key is some((stamp, key)) and stamp <= limit {
+  while @least() is some((stamp, key)) and stamp <= limit {
     decreases @by_stamp.size
+    invariant every other: K {
+      @get(other) == (old self).get(other)
+        or (@get(other) is none and not (old self).is_above(other, limit))
+    }
 
     _ = @by_key.remove(key)
+    _ = @by_stamp.remove((stamp, key))
     removed.push(key)
-    _ = @by_stamp.pop_first()
   }
 
   removed
+}
+
+// Returns the least stamp, and a key that has it.
+fn Stamps.least(self) -> (Int, K)? {
+  claim if result is some(least) { @by_stamp.value_of(least) is not none }
+  claim every stamp: Int, key: K {
+    if @by_stamp.value_of((stamp, key)) is not none { result is some(least) and least.0 <= stamp }
+  }
+
+  claim every key: K {
+    if @get(key) is some(stamp) { result is some(least) and least.0 <= stamp }
+  } by {
+    prove if @get(key) is some(stamp) { @by_stamp.value_of((stamp, key)) is not none }
+  }
+
+  @by_stamp.first()?.key
 }

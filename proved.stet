@@ -4,7 +4,7 @@
 // The calls here take any arguments, so this refuses a `require` that a user could break.
 must only panic explicitly
 
-import ./reconcile { KeyRange, Look, Status, WantedMap, Work, with_prefix }
+import ./reconcile { KeyRange, Look, Observed, Status, WantedMap, Work, with_prefix }
 
 pub type Files = WantedMap<Text, Int>
 
@@ -110,6 +110,106 @@ pub fn ended_work_stays_ended(
 
     make(edit files, call)
   }
+}
+
+// Once a call has brought news of a key, no page of a look that was already open changes that key,
+// whatever comes in between.
+pub fn page_keeps_newer_news(
+  edit files: Files,
+  look: Look<Text>,
+  news: Call,
+  calls: [Call],
+  range: KeyRange<Text>,
+  listing: Map<Text, Int>,
+  key: Text,
+) -> Observed<Int> {
+  spec is_newer = (old files).is_open(look) and is_news(news, look, key)
+  claim if succeeds and is_newer { files.observed(key) == result }
+
+  attempt(edit files, news)
+  make_each(edit files, calls)
+  before_page = files.observed(key)
+  files.report_page(look, range, listing)
+  before_page
+}
+
+// So a page never undoes work that finished after its look was opened, whenever that work started.
+// The key keeps its status, so it's neither given out again nor settled by mistake.
+pub fn page_never_undoes_work(
+  edit files: Files,
+  look_range: KeyRange<Text>,
+  earlier: [Call],
+  work: Work<Text, Int>,
+  later: [Call],
+  range: KeyRange<Text>,
+  listing: Map<Text, Int>,
+) -> Bool {
+  claim if succeeds { result }
+
+  look = files.open_look(look_range)
+  make_each(edit files, earlier)
+  files.finish(work)
+  prove if files.is_open(look) {
+    files.has_newer_news(look, work.key)
+  } else {
+    files.has_closed(look)
+  }
+
+  make_each(edit files, later)
+  prove if files.is_open(look) { files.has_newer_news(look, work.key) }
+  before_page = (files.observed(work.key), files.status(work.key))
+  files.report_page(look, range, listing)
+  (files.observed(work.key), files.status(work.key)) == before_page
+}
+
+// A page sets each key that it covers, unless a call since its look's opening was news of that key.
+// It never sets one that it doesn't cover.
+pub fn page_sets_every_other_key(
+  edit files: Files,
+  look_range: KeyRange<Text>,
+  calls: [Call],
+  range: KeyRange<Text>,
+  listing: Map<Text, Int>,
+  key: Text,
+) -> (Look<Text>, Observed<Int>) {
+  claim if succeeds and result is (look, before_page) {
+    if not (look_range.has(key) and range.has(key)) {
+      files.observed(key) == before_page
+    } else if every call in calls { not is_news(call, look, key) } {
+      files.observed(key) == if listing.get(key) is some(value) { :present(value) } else { :absent }
+    }
+  }
+
+  look = files.open_look(look_range)
+  make_each(edit files, calls)
+  before_page = files.observed(key)
+  files.report_page(look, range, listing)
+  (look, before_page)
+}
+
+pub data Page { look: Look<Text>, range: KeyRange<Text>, listing: Map<Text, Int> }
+
+// Swapping two looks' pages changes neither what is observed, nor what any later page will set.
+pub fn order_of_pages_makes_no_difference(files: Files, a: Page, b: Page) -> (Files, Files) {
+  claim if succeeds and a.look.is_older_than(b.look) {
+    result.0.observes_the_same_as(result.1) and result.0.has_the_same_news_as(result.1)
+  }
+
+  var a_first = copy files, b_first = copy files
+  a_first.report_page(a.look, a.range, a.listing)
+  a_first.report_page(b.look, b.range, b.listing)
+  b_first.report_page(b.look, b.range, b.listing)
+  b_first.report_page(a.look, a.range, a.listing)
+  (a_first, b_first)
+}
+
+// Once a look has been closed, it never passes for a later one.
+pub fn closed_look_stays_closed(edit files: Files, page: Page, calls: [Call]) {
+  claim if (old files).is_open(page.look) { fails :already_closed }
+
+  files.close_look(page.look)
+  make_each(edit files, calls)
+  files.report_page(page.look, page.range, page.listing)
 }
 
 // A key that is neither wanted nor present has no row, unless it was reported absent or forgotten
@@ -233,6 +333,50 @@ spec fn ends_work_on(call: Call, map_name: Str, key: Text) -> Bool {
   }
 }
 
+// Whether a call, if it's made after a look's opening and isn't refused, is newer news of a key.
+spec fn is_news(call: Call, look: Look<Text>, key: Text) -> Bool {
+  match call {
+    :report(named, _) | :report_absent(named) | :forget(named) => named == key
+    :report_listing(range, _) | :forget_range(range) => range.has(key)
+    :finish(work) => work.key == key
+    :report_page(source, range, _) =>
+      look.is_older_than(source) and source.range.has(key) and range.has(key)
+    :want(_, _) | :unwant(_) | :start(_) | :release(_) | :open_look(_) | :close_look(_) => false
+  }
+}
+
+fn make_each(edit files: Files, calls: [Call]) {
+  claim files.name() == (old files).name() and files.reopens_no_look_of(old files)
+  claim every look: Look<Text>, key: Text {
+    if (old files).is_open(look) and files.is_open(look) {
+      if (old files).has_newer_news(look, key) {
+        files.has_newer_news(look, key)
+      } else if files.has_newer_news(look, key) {
+        any call in calls { is_news(call, look, key) }
+      }
+    }
+  }
+
+  for at, call in calls {
+    invariant files.name() == (old files).name() and files.reopens_no_look_of(old files)
+    invariant every look: Look<Text> {
+      if (old files).is_open(look) { files.is_open(look) or files.has_closed(look) }
+    }
+
+    invariant every look: Look<Text>, key: Text {
+      if (old files).is_open(look) and files.is_open(look) {
+        if (old files).has_newer_news(look, key) {
+          files.has_newer_news(look, key)
+        } else if files.has_newer_news(look, key) {
+          any earlier in calls[..at] { is_news(earlier, look, key) }
+        }
+      }
+    }
+
+    make(edit files, call)
+  }
+}
+
 fn make(edit files: Files, call: Call) {
   claim files.name() == (old files).name()
   claim every key: Text {
@@ -266,19 +410,35 @@ fn make(edit files: Files, call: Call) {
     }
   }
 
+  claim files.reopens_no_look_of(old files)
+  claim every look: Look<Text> {
+    if (old files).is_open(look) { files.is_open(look) or files.has_closed(look) }
+  }
+
+  claim every look: Look<Text>, key: Text {
+    if files.is_open(look)
+        and files.has_newer_news(look, key) != (old files).has_newer_news(look, key) {
+      files.has_newer_news(look, key) and is_news(call, look, key)
+    }
+  }
+
+  attempt(edit files, call) catch _ {}
+}
+
+inline fn attempt(edit files: Files, call: Call) {
   match call {
     :want(key, value) => files.want(key, value)
     :unwant(key) => files.unwant(key)
     :report(key, value) => files.report(key, value)
     :report_absent(key) => files.report_absent(key)
     :forget(key) => files.forget(key)
-    :report_listing(range, listing) => files.report_listing(range, listing) catch _ {}
+    :report_listing(range, listing) => files.report_listing(range, listing)
     :forget_range(range) => files.forget_range(range)
-    :start(key) => _ = files.start(key) catch _ { return }
-    :finish(work) => files.finish(work) catch _ {}
-    :release(work) => files.release(work) catch _ {}
+    :start(key) => _ = files.start(key)
+    :finish(work) => files.finish(work)
+    :release(work) => files.release(work)
     :open_look(range) => _ = files.open_look(range)
-    :report_page(look, range, listing) => files.report_page(look, range, listing) catch _ {}
-    :close_look(look) => files.close_look(look) catch _ {}
+    :report_page(look, range, listing) => files.report_page(look, range, listing)
+    :close_look(look) => files.close_look(look)
   }
 }

@@ -322,6 +322,10 @@ pub fn WantedMap.report_listing(edit self, range: KeyRange<K>, listing: Map<K, V
     if @is_singled_out(key) { (old self).is_singled_out(key) }
   }
 
+  claim every key: K {
+    if @was_forgotten_by_name(key) { (old self).was_forgotten_by_name(key) }
+  }
+
   check_inside(range, listing)
   @looks.note_range(range)
   @sides.set_covered(range, true)
@@ -363,6 +367,9 @@ pub fn WantedMap.forget_range(edit self, range: KeyRange<K>) {
 
   claim @has_noted_range(old self, range)
   claim @keeps_only_keys_with_a_status(range)
+  claim every key: K {
+    if @was_forgotten_by_name(key) { (old self).was_forgotten_by_name(key) }
+  }
 
   @looks.note_range(range)
   @sides.set_covered(range, false)

@@ -149,12 +149,6 @@ pub fn page_never_undoes_work(
   look = files.open_look(look_range)
   make_each(edit files, earlier)
   files.finish(work)
-  prove if files.is_open(look) {
-    files.has_newer_news(look, work.key)
-  } else {
-    files.has_closed(look)
-  }
-
   make_each(edit files, later)
   prove if files.is_open(look) { files.has_newer_news(look, work.key) }
   before_page = (files.observed(work.key), files.status(work.key))
@@ -357,20 +351,9 @@ fn make_each(edit files: Files, calls: [Call]) {
     }
   }
 
-  for at, call in calls {
-    invariant files.name() == (old files).name() and files.reopens_no_look_of(old files)
+  for call in calls {
     invariant every look: Look<Text> {
       if (old files).is_open(look) { files.is_open(look) or files.has_closed(look) }
-    }
-
-    invariant every look: Look<Text>, key: Text {
-      if (old files).is_open(look) and files.is_open(look) {
-        if (old files).has_newer_news(look, key) {
-          files.has_newer_news(look, key)
-        } else if files.has_newer_news(look, key) {
-          any earlier in calls[..at] { is_news(earlier, look, key) }
-        }
-      }
     }
 
     make(edit files, call)
@@ -425,6 +408,7 @@ fn make(edit files: Files, call: Call) {
   attempt(edit files, call) catch _ {}
 }
 
+// Unlike `make`, this passes on a refusal.
 inline fn attempt(edit files: Files, call: Call) {
   match call {
     :want(key, value) => files.want(key, value)

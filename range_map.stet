@@ -87,7 +87,6 @@ pub fn RangeMap.parts_at_most(self, range: KeyRange<K>, limit: T) -> List<KeyRan
   var parts = List<KeyRange<K>>(), rest = copy range
   var value = if start is some(cut) { @value_at(cut) } else { @first }
   for at, cut in cuts {
-    invariant rest.high == range.high
     invariant cut_below(rest.low) == if at == 0 { start } else { some(cuts[at - 1]) }
     invariant value == @state_from(cut_below(rest.low))
     invariant every key: K {
@@ -273,9 +272,6 @@ proof fn RangeMap.is_level_between(self, start: Cut<K>?, end: Cut<K>?) {
 
   claim every key: K {
     if is_between((key, false), start, end) { @value_of(key) == @state_from(start) }
-  } by {
-    @floor_is_nearest((key, false))
-    if start is some(low) { @floor_is_nearest(low) }
   }
 }
 

@@ -57,8 +57,11 @@ pub type WantedMap<K: Key + Ordered + Copy + Owned, V: Equal + Copy + Owned> {
   // An id is never used twice, so old work can't be mistaken for a later attempt at its key.
   claim every pub method { @revives_no_work_of(old self) }
 
-  // Likewise for the open looks. Wanting, unwanting, starting and releasing are no news to them.
+  // A look is open until it's closed, and never again.
   claim every pub method except [open_look, close_look] { @looks.has_the_same_looks_as(old @looks) }
+  claim every pub method { @reopens_no_look_of(old self) }
+
+  // Wanting, unwanting, starting and releasing are no news, and nor is opening or closing a look.
   claim every pub method except [
     report,
     report_absent,
@@ -68,7 +71,7 @@ pub type WantedMap<K: Key + Ordered + Copy + Owned, V: Equal + Copy + Owned> {
     forget_range,
     finish,
   ] { @has_the_same_news_as(old self) }
-  claim every pub method { @reopens_no_look_of(old self) }
+  claim every pub method except [forget] { @forgets_no_key_by_name(old self) }
 
   // A key's row is freed as soon as it has nothing to say. This can't be claimed of every value,
   // since a listing covers its range first, and frees the rows afterward.
@@ -322,10 +325,6 @@ pub fn WantedMap.report_listing(edit self, range: KeyRange<K>, listing: Map<K, V
     if @is_singled_out(key) { (old self).is_singled_out(key) }
   }
 
-  claim every key: K {
-    if @was_forgotten_by_name(key) { (old self).was_forgotten_by_name(key) }
-  }
-
   check_inside(range, listing)
   @looks.note_range(range)
   @sides.set_covered(range, true)
@@ -367,9 +366,6 @@ pub fn WantedMap.forget_range(edit self, range: KeyRange<K>) {
 
   claim @has_noted_range(old self, range)
   claim @keeps_only_keys_with_a_status(range)
-  claim every key: K {
-    if @was_forgotten_by_name(key) { (old self).was_forgotten_by_name(key) }
-  }
 
   @looks.note_range(range)
   @sides.set_covered(range, false)
@@ -498,10 +494,6 @@ pub fn WantedMap.report_page(edit self, look: Look<K>, range: KeyRange<K>, listi
     if @is_singled_out(key) {
       (old self).is_singled_out(key) or (old self).was_forgotten_by_name(key)
     }
-  }
-
-  claim every key: K {
-    if @was_forgotten_by_name(key) { (old self).was_forgotten_by_name(key) }
   }
 
   @check_open(look)
@@ -728,6 +720,12 @@ pub spec fn WantedMap.has_newer_news(self, look: Look<K>, key: K) -> Bool {
 // Whether a key's newest news, as the open looks have it, is that it was given to `forget`.
 pub spec fn WantedMap.was_forgotten_by_name(self, key: K) -> Bool {
   @looks.was_named_last(key) and @observed(key) is :unknown
+}
+
+pub spec fn WantedMap.forgets_no_key_by_name(self, was: WantedMap<K, V>) -> Bool {
+  every key: K {
+    was.was_forgotten_by_name(key) or not @was_forgotten_by_name(key)
+  }
 }
 
 pub spec fn WantedMap.has_row(self, key: K) -> Bool { @sides.has_row(key) }

@@ -63,50 +63,113 @@ Every status but `:settled` is *outstanding*. A key can be any type that has `<`
 | `finish(work)` | Ends the work, and reports that the key is now as `work.wanted` says. |
 | `release(work)` | Ends the work, and reports nothing. Both fail with `:wrong_map` if `work.map_name` isn't exactly the map's name, and otherwise with `:already_ended` if the work has ended. |
 | `work_on(key)`, `all_work()`, `work_count()` | Reads the work in progress, so that you can release that of a lost worker. |
-| `is_done()` | Says whether nothing is outstanding and no work is in progress. |
+| `is_done()` | Says whether nothing is outstanding and no work is in progress. Open looks don't count. |
+| `open_look(range)` | Says that a listing is about to begin, and returns a `Look` with its `range` and its `map_name`. Any number may be open. |
+| `report_page(look, range, listing)` | Reports all that a look found in a range. It covers the keys in both that range and the look's. It fails as `close_look` does, and otherwise with `OutsideRange` if a listed key isn't in both. |
+| `close_look(look)` | Ends a look, whether it succeeded or not. Its pages stand, and it says nothing about other keys. It fails with `:wrong_map` if `look.map_name` isn't exactly the map's name, and otherwise with `:already_closed` if the look has been closed. |
+| `all_looks()`, `look_count()` | Reads the open looks, oldest first, so that you can close a lost one. |
 
 A range is `KeyRange {}` for all keys, `with_prefix("a/")`, or one with ends of your own, such as `KeyRange { low: :excluded(previous), high: :included(last) }` for a page of a long listing.
 
-- **The latest report wins.** The map has no clock, so don't report a listing that was taken before work in its range finished.
+- **A plain report counts when it arrives.** The map has no clock. So if anything else can happen while you ask the device, open a [look](#looks) first, and report the answer as its page.
 - **If you only looked at a key,** report what you saw and `release` the work, since `finish` says that you wrote it.
-- **If a write may or may not have happened,** as after a timeout, keep the work until you can look at the key. Then report what you saw, and `release` it.
-- **If a worker that you gave up on may have written after all,** its `finish` or `release` is refused, and the map knows nothing of that write. Look at the key and report it once no work is in progress on it, since a successor's `finish` would replace your report.
-- **After you forget keys, report them again before you trust `is_done()`.** A forgotten key that isn't wanted, then or later, has no status. So `next` won't offer its removal until a report shows that it's still there.
-- **If you have several maps, give each a name of its own,** as in `WantedMap<Text, Int>.new("lamp#1")`. They then refuse each other's work, and a shared pool of workers can send each `Work` back by its `map_name`. Maps with the same name, including copies and unnamed maps, can't be told apart. One may take another's work for its own attempt at that key, and settle a key that was never written.
-- **Give a map that is made anew a new name,** such as "lamp#2" after a reconnection, so that it refuses the old map's work. Or keep the map, and call `forget_range(KeyRange {})` to start afresh.
-- **If a worker of the old map may still have written to the device,** the new map knows nothing of that write, even if the old map accepted its `finish`. Wait until that worker has stopped, and the new map has no work in progress on the key. Then look at the key and report it to the new map, even if it's settled or isn't wanted there. Don't trust `is_done()` until you have.
-- **Absences take memory.** Outside a listed range, a reported absence or a finished removal is remembered until a listing or `forget_range` covers it. So is whatever you forget inside one. Each listed range is remembered too, and those that overlap or meet at the same key are merged. So start a page at `:excluded(9)` if the last ended at `:included(9)`, since `:included(10)` wouldn't be merged with it.
+- **If a write may or may not have happened,** as after a timeout, keep the work until that write can no longer land. Only then open a look at the key and ask the device. Report its page, and then `release` the work.
+- **If a worker that you gave up on may have written after all,** its `finish` or `release` is refused, and the map knows nothing of that write. Open a look at the key once that worker has stopped and no work is in progress on the key, and then ask the device and report its page. If you opened it sooner, a successor's `finish` could count as newer than your page.
+- **After you forget keys, report them again before you trust `is_done()`.** A forgotten key that isn't wanted, then or later, has no status. So `next` won't offer its removal until a report shows that it's still there. Open the look for that after you forget them, since an earlier look's pages leave them unknown.
+- **If you have several maps, give each a name of its own,** as in `WantedMap<Text, Int>.new("lamp#1")`. They then refuse each other's work and looks, and a shared pool of workers can send each `Work` back by its `map_name`. Maps with the same name, including copies and unnamed maps, can't be told apart. One may take another's work for its own attempt at that key, and settle a key that was never written, or take another's look for one of its own.
+- **Give a map that is made anew a new name,** such as "lamp#2" after a reconnection, so that it refuses the old map's work and looks. Or keep the map, and call `forget_range(KeyRange {})` to start afresh. Either way, open a new look afterward, and ask the device again. Don't report an earlier answer under the new look.
+- **If a worker of the old map may still have written to the device,** the new map knows nothing of that write, even if the old map accepted its `finish`. Wait until that worker has stopped, and the new map has no work in progress on the key. Only then open a look at the key on the new map, ask the device and report its page, even if the key is settled or isn't wanted there. Don't trust `is_done()` until you have.
+- **Absences take memory.** Outside a listed range, a reported absence or a finished removal is remembered until a listing, a page or `forget_range` covers it. So is whatever you forget inside one. Each listed range is remembered too, and those that overlap or meet at the same key are merged. So start a page at `:excluded(9)` if the last ended at `:included(9)`, since `:included(10)` wouldn't be merged with it.
 
-Each `Work` holds a copy of its map's name, and keys that aren't being worked on hold none. Counts take constant time. A call on one key is a few searches of sorted maps. A page takes time only for its own keys, and a listing for its own and for what the map holds in its range. With a million paths as keys, an edit took 1 to 8 µs, the most when keys came in no order, and a listing about 1 µs a key.
+Each `Work` holds a copy of its map's name, and keys that aren't being worked on hold none. Counts take constant time. A call on one key is a few searches of sorted maps. `keys` and `next` take time only for the keys that they return, and a listing for its own and for what the map holds in its range. With a million paths as keys, an edit took 1 to 8 µs, the most when keys came in no order, and a listing about 1 µs a key.
+
+## Looks
+Workers can keep writing while a device is listed. Open a look before you ask the device, report what comes back in as many pages as you like, and close the look however it ends.
+
+```stet
+import local/reconcile { WantedMap, with_prefix }
+
+fn main() {
+  var lamps = WantedMap<Text, Int>.new()
+  lamps.want("hall/ceiling", 80)
+  lamps.want("hall/desk", 30)
+
+  // Open the look, and only then ask the device. Its answer will be slow to arrive.
+  look = lamps.open_look(with_prefix("hall/"))
+  answer = list_hall()
+
+  // Meanwhile, a worker turns up the desk lamp.
+  work = lamps.start("hall/desk")
+  lamps.finish(work)
+
+  // The answer still has the desk lamp at 10, but that doesn't undo the work.
+  if answer is some(found) { lamps.report_page(look, look.range, found) }
+  lamps.close_look(look)
+
+  Console.print("settled: {lamps.keys(:settled).join(", ")}")
+  Console.print("next: {lamps.next(10).join(", ")}")
+}
+
+// Stands in for a call to the device. None means that it failed.
+fn list_hall() -> Map<Text, Int>? {
+  Map<Text, Int>.of_pairs([("hall/ceiling", 80), ("hall/desk", 10), ("hall/floor", 10)])
+}
+```
+It prints:
+```
+settled: hall/ceiling, hall/desk
+next: hall/floor
+```
+
+A page takes effect at once, and counts as a plain listing would have at the moment when its look was opened. So it leaves alone just the keys that have *newer news*. That's any of these since the opening, even if it only repeated what the map held:
+- a `report` or `report_absent` of the key, or a `report_listing` that covers it;
+- a `finish` of work on it, whenever that started;
+- a `forget` of it, or a `forget_range` that covers it;
+- a page that covers it, from a look that was opened later, even one that has been closed.
+
+Wanting, unwanting, starting, releasing and refused calls are no news. Where one look's pages overlap, the last to arrive wins. Work in progress stays in progress. A copy of a map has the same open looks, and continues them by itself.
+
+### What looks cost
+- **With none open,** no news is kept, and the other calls take no more time.
+- **Many open looks cost hardly more than one,** since they share the news. The map holds just a range and a number for each, and opening one takes a search of those. Each `Look` that you hold has a copy of the map's name.
+- **While any is open,** each report, `finish` or `forget` takes a few more searches, whether or not a look covers it. The map keeps two copies of each key that has news, and three of each end of such a range, however often the news is repeated.
+- **A page** takes time for its own keys, and for the keys and news that the map holds where it covers.
+- **News is freed** once the looks that were open when it came are closed, and closing a look takes time for what it frees. So memory doesn't grow when looks forever overlap. But a look that is never closed keeps all later news, so find a lost one in `all_looks()`, and close it.
+
+With a million paths in no order, starting and finishing each took 9 µs with no look open, and 13 µs with either one or 10,000. Their news took about 200 MB, a page about 1 µs a key, and freeing it all under a second.
 
 ## What's proved
 - Each key that is wanted or present is in exactly one list, the one that a fresh comparison of its two sides gives, and the counts are exact.
-- A key is judged absent only after `report_absent`, a finished removal of the map's own, or a listing that covers it and leaves it out.
+- A key is judged absent only after `report_absent`, a finished removal of the map's own, or a listing or a page of its own look that covers it and leaves it out.
 - A range has just the keys between its ends, and `with_prefix` just the texts that start with the prefix. So a listing of "a/" says nothing about "ab/x".
 - Finishing work for a value that is no longer the wanted one never settles the key, and `next` offers it again. Finishing it for the wanted value leaves the key nothing to do.
 - `next` gives only outstanding keys that nobody is working on, in order, and skips none. A key has at most one worker, and work that has ended can never end a later attempt.
 - A map keeps the name that it was given, and all its work has that name. It refuses work from a map with another name, with `:wrong_map`, and changes nothing. It accepts its own work until that has ended, whatever other maps' work it's offered meanwhile.
-- When `is_done()` is true, every wanted key was last reported with its value, and no other key is reported present. If no other work is in progress, a pass that finishes each key from `next` makes it true.
+- A page never changes a key that has newer news, so it never undoes work that finished after its look was opened. It sets every other key that it covers, and none that it doesn't.
+- Swapping the pages of two looks changes neither what is observed nor what later pages will set, so the order in which different looks' pages arrive makes no difference.
+- Opening or closing a look changes no key and no work. A look is open until it's closed, and never passes for a later one. `all_looks` has just the open ones, oldest first, each with its range and the map's name.
+- When `is_done()` is true, every wanted key is observed with its value, and no other key is observed as present. If no other work is in progress, a pass that finishes each key from `next` makes it true.
 - Each edit changes just the keys and the side that it names. A call is refused only in the cases above, with the reason given there, and then changes nothing.
-- A key that is neither wanted nor present is dropped from the map, unless you reported it absent, finished its removal or gave it to `forget`. A listing or `forget_range` drops those too. Work in progress is kept until it ends.
+- A key that is neither wanted nor present is dropped from the map, unless you reported it absent, finished its removal or gave it to `forget`. A listing or `forget_range` drops those too. Work in progress is kept until it ends. This leaves out the news for open looks, of which none is kept once they're all closed.
 - No call hangs, and none that only reads can panic.
 
 They're the claims in reconcile.stet and the laws in proved.stet.
 
 ### Where the proofs stop
 - They're checked for Text keys and Int values. A value that isn't equal to itself, such as a NaN, never settles, so a map that wants one is never done.
-- They're about what you report. They can't show that a report is true or recent.
-- A map's own work means work with its name. They can't show that you gave your maps different names.
+- They're about what you report. They can't show that a report is true or recent, or that you opened a look before you asked the device.
+- A map's own work or look means one with its name. They can't show that you gave your maps different names.
 - They assume the claims of Stet's own libraries.
-- They cover the edits that return or are refused. An edit checks at run time that its counts of keys and attempts don't overflow, and would panic if one did.
+- They cover the edits that return or are refused. An edit checks at run time that its counts of keys, attempts and looks don't overflow, and would panic if one did.
 
 ### What's only tested
 - The words of each refusal's message, and that a map's name is `""` if you give none.
 - That listed ranges are merged, and that forgotten ones are freed.
-- That no count, and no call on a key, a page or a small range, scans the map (test/no_scans.stet), and that a million keys go through in time (test/million_keys.stet). The times above, and the memory that a name takes, were measured by hand.
+- That news is freed while other looks stay open.
+- That no count, no opening of a look, and no call on a few keys or a small range scans the map, with looks open or not (test/no_scans.stet). Also that a million keys or looks go through in time (test/million_keys.stet, test/million_looks.stet). The times above, and the memory that names and news take, were measured by hand.
 - That an edit can't panic anywhere else. test/no_panics.sh checks the compiler's list of the places that can.
-- That the advice on timeouts, late workers, forgotten keys and maps that are made anew leaves a device as wanted (tests/recovery.tests). There, each look at the device is reported before anything else happens.
+- That the advice on timeouts, late workers, forgotten keys and maps that are made anew leaves a device as wanted (tests/recovery.tests). It's followed with looks that take time, and with plain reports that are made at once.
 - That other types of key and value work.
-- That the example above prints what it says, and that a user can't edit a `Work` (test/as_a_user.sh).
+- That the examples above print what they say, and that a user can't edit a `Work` or a `Look` (test/as_a_user.sh).
 
-The whole map is also tested against a plain model, alone and beside a map with another name, and with several workers at once.
+The whole map is also tested against a plain model, alone and beside a map with another name, and with several workers and listers at once.

@@ -1,5 +1,5 @@
 #!/bin/sh
-# Adds the package to a new project, as a user would. The README's example has to print what the
+# Adds the package to a new project, as a user would. The README's examples have to print what the
 # README says, and a program that tampers with a Work or a Look has to be refused.
 set -eu
 
@@ -17,8 +17,11 @@ readme_block() {
 
 readme_block 1 > src/main.stet
 stet add "$package" local/reconcile
-stet run src/main.stet > printed
-readme_block 2 | diff - printed
+for example in 1 3; do
+  readme_block "$example" > src/main.stet
+  stet run src/main.stet > printed
+  readme_block $((example + 1)) | diff - printed
+done
 
 # With an edited Work, a caller could finish for a value that was never written, or end another's
 # attempt, on this map or another. With an edited Look, an old page could pass for a new one.

@@ -14,6 +14,19 @@ test "a key and a value can be records" {
   expect map.keys(:missing) == [inside] and map.keys(:unknown) == [outside]
 }
 
+test "a look works with records, even one that isn't equal to itself" {
+  var map = WantedMap<Socket, Config>.new()
+  newer = Socket { device: "a", number: 1 }
+  older = Socket { device: "a", number: 2 }
+  broken = Config { gain: 0.0 / 0.0, tags: Map() }
+  map.report(older, broken)
+  look = map.open_look(KeyRange {})
+  map.report(newer, broken)
+  map.report_page(look, KeyRange {}, Map())
+  map.close_look(look)
+  expect map.keys(:surplus) == [newer] and map.observed(older) is :absent
+}
+
 test "a value of none is a value, and not a removal" {
   var map = WantedMap<Int, Text?>.new()
   map.want(1, none)

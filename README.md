@@ -140,7 +140,7 @@ With a million paths in no order, starting and finishing each took 9 µs with no
 
 ## What's proved
 - Each key that is wanted or present is in exactly one list, the one that a fresh comparison of its two sides gives, and the counts are exact.
-- A key is judged absent only after `report_absent`, a finished removal of the map's own, or a listing or a page of its own look that covers it and leaves it out.
+- A key is judged absent only after `report_absent`, a finished removal of the map's own, or a listing or a page that covers it and leaves it out.
 - A range has just the keys between its ends, and `with_prefix` just the texts that start with the prefix. So a listing of "a/" says nothing about "ab/x".
 - Finishing work for a value that is no longer the wanted one never settles the key, and `next` offers it again. Finishing it for the wanted value leaves the key nothing to do.
 - `next` gives only outstanding keys that nobody is working on, in order, and skips none. A key has at most one worker, and work that has ended can never end a later attempt.

@@ -12,7 +12,7 @@ None. The owner has decided these:
 # Rules that must always hold
 1. Each key that is wanted or seen is in exactly one status list, the one that a fresh comparison of its two sides gives.
 2. Counts are exact.
-3. A key is judged absent only by an explicit report, or by a complete listing or a page that covers it.
+3. A key is judged absent only by an explicit report, or by a complete listing, a folder's listing or a page that covers it.
 4. Finishing work for an outdated wanted value never marks the key settled.
 5. The next keys are the outstanding ones that nobody is working on. None is skipped, and no key is given to two workers at once.
 6. A call that is refused changes nothing.
@@ -27,6 +27,9 @@ None. The owner has decided these:
 15. Opening or closing a look changes no key, and an open look neither holds up work nor keeps the map from being done.
 16. A look that has been closed, or is from a map with another name, is refused. It never passes for a later look.
 17. News is freed once the looks that were open when it came are closed.
+18. A folder's listing covers the keys that start with the folder, except those that start with a subfolder that it names. It sets no other key, and is news of no other. As a page, it covers only those in its look's range.
+19. Reporting every folder of an unchanging tree, from the top down, ends with the map observing just what one complete listing would give.
+20. Reporting a small folder is quick, however large the map.
 
 # Other rules
 - Work stays in progress until it's finished or released, even if its key settles or leaves the map meanwhile.
@@ -39,3 +42,5 @@ None. The owner has decided these:
 - A `Work` owns its `map_name`, so it isn't `Plain`, even if its key and value are.
 - A page whose range has no key in common with its look's covers nothing, and isn't an error unless it lists a key.
 - A look from another map with the same name can pass for one of the map's own, as work can. Its pages still cover no key outside the range that it was opened at.
+- A file's or a subfolder's name may be empty. So the key "d/" is a file of the folder "d/", the key "" is a file of the top, and "d//" is a subfolder of "d/". Names such as "." and ".." mean nothing special.
+- Naming a subfolder says nothing about the keys in it. If it was gone and is named again, they stay absent until they're reported.

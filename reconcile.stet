@@ -7,6 +7,7 @@ must only panic explicitly
 
 import sorted { SortedMap }
 import ./comparison { compare, is_outstanding }
+import ./folders
 import ./key_list { KeyList, is_page, spans }
 import ./key_range
 import ./looks { Looks }
@@ -126,6 +127,13 @@ pub data OutsideRange {}
 
 OutsideRange is Shown {
   fn text(self) -> Text { "the listing has a key that is outside its range" }
+}
+
+// A folder, or one of the files or subfolders that were given for it, has the wrong form.
+pub data NotOneFolder {}
+
+NotOneFolder is Shown {
+  fn text(self) -> Text { "the listing isn't of one folder" }
 }
 
 // Returns a map in which nothing is wanted and nothing is known. If you have several maps, or make
@@ -525,6 +533,50 @@ pub fn with_prefix(prefix: Str) -> KeyRange<Text> {
   claim every key: Text { result.has(key) == key.starts_with(prefix) }
 
   key_range.with_prefix(prefix)
+}
+
+// Reports all that one folder has. The folder is "" or ends with "/", and its files and subfolders
+// are written in full, as "d/a" and "d/s/" are for "d/". The keys in those subfolders are left
+// alone, and every other key that starts with the folder is absent unless it's listed.
+//
+// It isn't a method, since a method would have to take every type of key.
+pub fn report_folder<V: Equal + Copy + Owned>(
+  edit map: WantedMap<Text, V>,
+  folder: Str,
+  files: Map<Text, V>,
+  subfolders: [Text],
+) fails NotOneFolder {
+  if not folders.is_one_folder(folder, files, subfolders) { fail NotOneFolder {} }
+  map.report_parts(folders.covered_parts(KeyRange {}, folder, subfolders), files)
+}
+
+// Reports all that a look found in one folder, which is given as it is to `report_folder`. Like any
+// page, it leaves alone the keys that have newer news, and those outside the look's range.
+pub fn report_folder_page<V: Equal + Copy + Owned>(
+  edit map: WantedMap<Text, V>,
+  look: Look<Text>,
+  folder: Str,
+  files: Map<Text, V>,
+  subfolders: [Text],
+) fails LookRefusal | NotOneFolder | OutsideRange {
+  map.check_open(look)
+  if not folders.is_one_folder(folder, files, subfolders) { fail NotOneFolder {} }
+  check_inside(look.range, files)
+  map.set_parts(look.id, folders.covered_parts(look.range, folder, subfolders), files)
+}
+
+// A plain listing counts as the page of a look that has only just been opened.
+fn WantedMap.report_parts(edit self, parts: [KeyRange<K>], listing: Map<K, V>) {
+  look_id = @looks.open(KeyRange {})
+  @set_parts(look_id, parts, listing)
+  @looks.close(look_id)
+}
+
+// Takes a look's page that covers several ranges.
+fn WantedMap.set_parts(edit self, look_id: Int, parts: [KeyRange<K>], listing: Map<K, V>) {
+  for part in parts { @set_unlisted(look_id, part, listing) }
+  @set_listed(look_id, listing)
+  for part in parts { @looks.note_page(look_id, part) }
 }
 
 fn WantedMap.check_open(self, look: Look<K>) fails LookRefusal {

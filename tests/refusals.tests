@@ -1,4 +1,4 @@
-import reconcile { LookRefusal, OutsideRange, WantedMap, WorkRefusal }
+import reconcile { LookRefusal, NotOneFolder, OutsideRange, WantedMap, WorkRefusal }
 
 test "each refusal says why" {
   expect WorkRefusal.all.map(refusal => "{refusal.name}: {refusal}") == [
@@ -14,6 +14,7 @@ test "each refusal says why" {
   ]
 
   expect "{OutsideRange {}}" == "the listing has a key that is outside its range"
+  expect "{NotOneFolder {}}" == "the listing isn't of one folder"
 }
 
 test "a key that is being worked on is refused as started, even once it has nothing to do" {

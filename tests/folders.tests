@@ -1,0 +1,114 @@
+import reconcile {
+  KeyRange, NotOneFolder, OutsideRange, WantedMap, report_folder, report_folder_page, with_prefix,
+}
+
+type Files = WantedMap<Text, Int>
+
+fn wanting(wishes: [(Text, Int)]) -> Files {
+  var files = Files.new()
+  for (key, value) in wishes { files.want(key, value) }
+  files
+}
+
+test "a folder's listing sets its files, even those that are only wanted later" {
+  var files = wanting([("d/a", 1), ("d/b", 2), ("d/c", 3)])
+  report_folder(edit files, "d/", Map.of_pairs([("d/a", 1), ("d/b", 5), ("d/x", 9)]), [])
+  expect files.keys(:settled) == ["d/a"] and files.keys(:different) == ["d/b"]
+  expect files.keys(:missing) == ["d/c"] and files.keys(:surplus) == ["d/x"]
+  for key in ["d/later", "d", "da"] { files.want(key, 1) }
+  expect files.status("d/later") == :missing and files.keys(:unknown) == ["d", "da"]
+}
+
+test "everything in a subfolder that is no longer there is gone" {
+  var files = wanting([("d/old/f", 1)])
+  files.report("d/old/f", 1)
+  files.report("d/old/deep/g", 2)
+  report_folder(edit files, "d/", Map(), [])
+  expect files.status("d/old/f") == :missing
+  expect files.observed("d/old/deep/g") == :absent and files.status("d/old/deep/g") is none
+}
+
+test "a tree is reported a folder at a time, and a file may share a subfolder's name" {
+  var files = wanting([("a", 1), ("d/b", 1), ("d/s/c", 1), ("e/x", 1)])
+  report_folder(edit files, "", Map.of_pairs([("a", 1), ("d", 7)]), ["d/", "d/"])
+  expect files.keys(:unknown) == ["d/b", "d/s/c"] and files.observed("d/") == :unknown
+  report_folder(edit files, "d/", Map.of_pairs([("d/b", 2)]), ["d/s/"])
+  report_folder(edit files, "d/s/", Map.of_pairs([("d/s/c", 1)]), [])
+  expect files.keys(:settled) == ["a", "d/s/c"] and files.keys(:different) == ["d/b"]
+  expect files.keys(:missing) == ["e/x"] and files.keys(:surplus) == ["d"]
+  expect files.next(9) == ["d", "d/b", "e/x"]
+}
+
+test "a listing that isn't of one folder is refused, and changes nothing" {
+  var files = wanting([("d/a", 1)])
+  expect report_folder(edit files, "d", Map(), []) fails NotOneFolder {}
+  expect files.status("d/a") == :unknown
+  for stray in ["d/s/b", "e"] {
+    found = Map<Text, Int>.of_pairs([("d/a", 1), (stray, 1)])
+    expect report_folder(edit files, "d/", found, []) fails NotOneFolder {}
+    expect files.status("d/a") == :unknown
+  }
+
+  for stray in ["d/s", "d/s/t/", "d/", "e/"] {
+    found = Map<Text, Int>.of_pairs([("d/a", 1)])
+    expect report_folder(edit files, "d/", found, [stray]) fails NotOneFolder {}
+    expect files.status("d/a") == :unknown
+  }
+}
+
+test "a folder's page leaves finished work alone, and is refused once its look is closed" {
+  var files = wanting([("d/a", 2), ("d/b", 1)])
+  look = files.open_look(KeyRange {})
+  files.finish(files.start("d/a"))
+  report_folder_page(edit files, look, "d/", Map.of_pairs([("d/a", 1), ("d/c", 3)]), [])
+  expect files.status("d/a") == :settled and files.observed("d/a") == :present(2)
+  expect files.keys(:missing) == ["d/b"] and files.keys(:surplus) == ["d/c"]
+  files.close_look(look)
+  expect report_folder_page(edit files, look, "d", Map(), []) fails :already_closed
+}
+
+test "a folder's page stays within its look's range" {
+  var files = wanting([("d/a1", 1), ("d/b", 1)])
+  look = files.open_look(with_prefix("d/a"))
+  both = Map<Text, Int>.of_pairs([("d/a1", 1), ("d/b", 1)])
+  stray = Map<Text, Int>.of_pairs([("e", 1)])
+  expect report_folder_page(edit files, look, "d/", both, []) fails OutsideRange {}
+  expect report_folder_page(edit files, look, "d/", stray, []) fails NotOneFolder {}
+  expect report_folder_page(edit files, look, "d/", both, ["e/"]) fails NotOneFolder {}
+  expect files.keys(:unknown) == ["d/a1", "d/b"]
+  report_folder_page(edit files, look, "d/", Map(), ["d/z/"])
+  expect files.keys(:missing) == ["d/a1"] and files.keys(:unknown) == ["d/b"]
+}
+
+test "another map's look is refused before the folder is checked" {
+  var files = Files.new("a"), other = Files.new("b")
+  _ = files.open_look(KeyRange {})
+  look = other.open_look(KeyRange {})
+  expect report_folder_page(edit files, look, each("d", "d/"), Map(), []) fails :wrong_map
+  expect files.observed("d/a") == :unknown
+}
+
+test "a folder's marker is one of its own files, and not its parent's" {
+  var files = Files.new()
+  report_folder(edit files, "d/", Map.of_pairs([("d/", 0)]), [])
+  report_folder(edit files, "", Map(), ["d/"])
+  expect files.keys(:surplus) == ["d/"]
+  report_folder(edit files, each("", "d/"), Map(), [])
+  expect files.observed("d/") == :absent
+}
+
+test "a folder's listing is news of its own keys, and not of those in its subfolders" {
+  var files = Files.new()
+  look = files.open_look(KeyRange {})
+  report_folder(edit files, "d/", Map(), ["d/s/"])
+  files.report_page(look, KeyRange {}, Map.of_pairs([("d/a", 1), ("d/old/b", 1), ("d/s/c", 1)]))
+  expect files.keys(:surplus) == ["d/s/c"] and files.look_count() == 1
+}
+
+test "a folder's files can have any type of value" {
+  var tags = WantedMap<Text, List<Text>>.new()
+  tags.want("d/a", ["draft"])
+  report_folder(edit tags, "d/", Map.of_pairs([("d/a", ["draft"])]), [])
+  report_folder_page(edit tags, tags.open_look(KeyRange {}), "", Map(), ["d/"])
+  expect tags.keys(:settled) == ["d/a"]
+}

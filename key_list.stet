@@ -1,6 +1,7 @@
 // A set of keys that is read in order, a page at a time.
 
 import sorted { SortedMap }
+import ./key_range { KeyRange }
 
 pub type KeyList<K: Key + Ordered + Copy + Owned> { keys: SortedMap<K, ()> }
   claim @keys.is_valid()
@@ -29,6 +30,11 @@ pub fn KeyList.remove(edit self, key: K) {
   claim every other: K { @has(other) == (other != key and (old self).has(other)) }
 
   _ = @keys.remove(key)
+}
+
+// Returns the keys that are in a range, and pass a test.
+pub fn KeyList.keys_in(self, range: KeyRange<K>, matches: fn(K) -> Bool) -> List<K> {
+  key_range.keys_in(@keys, range, matches)
 }
 
 // Returns the least keys that are greater than `after`, up to the limit, in ascending order.

@@ -574,7 +574,7 @@ fn WantedMap.report_parts(edit self, parts: [KeyRange<K>], listing: Map<K, V>) {
 
 // Takes a look's page that covers several ranges.
 fn WantedMap.set_parts(edit self, look_id: Int, parts: [KeyRange<K>], listing: Map<K, V>) {
-  for part in parts { @set_unlisted(look_id, part, listing) }
+  for part in parts { @update_unlisted(look_id, part, listing) }
   @set_listed(look_id, listing)
   for part in parts { @looks.note_page(look_id, part) }
 }
@@ -637,6 +637,27 @@ fn WantedMap.set_unlisted(edit self, look_id: Int, range: KeyRange<K>, listing: 
   })
 
   @set_each_observed(absent, :absent)
+}
+
+// Does what `set_unlisted` does, without visiting the keys that an earlier listing found missing. A
+// small folder can have any number of those, in a subfolder that is gone or is yet to be made.
+fn WantedMap.update_unlisted(edit self, look_id: Int, range: KeyRange<K>, listing: Map<K, V>) {
+  for part in @sides.uncovered_parts(range) { @set_unlisted(look_id, part, listing) }
+
+  gone = @keys_that_may_exist(range, key => {
+    not listing.has(key) and not @looks.has_newer_news(look_id, key)
+  })
+
+  @set_each_observed(gone, :absent)
+}
+
+// Returns the keys in a range that have a row, aren't known to be absent, and pass a test.
+fn WantedMap.keys_that_may_exist(self, range: KeyRange<K>, matches: fn(K) -> Bool) -> List<K> {
+  @lists.list(:unknown).keys_in(range, matches)
+    + @lists.list(:surplus).keys_in(range, matches)
+    + @lists.list(:different).keys_in(range, matches)
+    + @lists.list(:settled).keys_in(range, matches)
+    + @sides.forgotten.keys_in(range, matches)
 }
 
 // Reports the keys that a look's page lists, unless they have newer news.

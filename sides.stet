@@ -3,6 +3,7 @@
 import sorted { SortedMap }
 import ./comparison { Observed, Status, compare }
 import ./range_map { RangeMap }
+import ./key_list { KeyList }
 import ./key_range { KeyRange, keys_in }
 
 data Row<V> { wanted: V?, observed: Observed<V> }
@@ -13,6 +14,8 @@ pub type Sides<K: Key + Ordered + Copy + Owned, V: Equal + Copy + Owned> {
   rows: SortedMap<K, Row<V>>,
   // What has been listed completely, so that a key which is first wanted later is absent too.
   coverage: RangeMap<K, Bool>,
+  // The keys whose row only says that they're unknown. They're in no status list.
+  pub readonly forgotten: KeyList<K>,
 }
   claim @rows.is_valid()
 
@@ -24,7 +27,7 @@ pub fn Sides.new() -> Sides<K, V> {
     result.wanted(key) is none and result.observed(key) is :unknown and not result.has_row(key)
   }
 
-  Sides { rows: SortedMap.new(), coverage: RangeMap.new(false) }
+  Sides { rows: SortedMap.new(), coverage: RangeMap.new(false), forgotten: KeyList.new() }
 }
 
 pub fn Sides.wanted(self, key: K) -> V? { (try @rows.get(key)).wanted }
@@ -69,9 +72,15 @@ pub fn Sides.set_wanted(edit self, key: K, take wanted: V?) -> Transition {
   implied = @observed_without_row(key)
   edit row = @rows.get_or_insert(key, Row { wanted: none, observed: implied })
   was = row.status()
+  if row.is_forgotten() { @forgotten.remove(key) }
   row.wanted = wanted
   now = row.status()
-  if row.wanted is none and row.observed == implied { _ = @rows.remove(key) }
+  if row.wanted is none and row.observed == implied {
+    _ = @rows.remove(key)
+  } else if row.is_forgotten() {
+    @forgotten.add(key)
+  }
+
   Transition { was, now }
 }
 
@@ -90,9 +99,15 @@ pub fn Sides.set_observed(edit self, key: K, take observed: Observed<V>) -> Tran
   implied = @observed_without_row(key)
   edit row = @rows.get_or_insert(key, Row { wanted: none, observed: implied })
   was = row.status()
+  if row.is_forgotten() { @forgotten.remove(key) }
   row.observed = observed
   now = row.status()
-  if row.wanted is none and row.observed == implied { _ = @rows.remove(key) }
+  if row.wanted is none and row.observed == implied {
+    _ = @rows.remove(key)
+  } else if row.is_forgotten() {
+    @forgotten.add(key)
+  }
+
   Transition { was, now }
 }
 
@@ -126,8 +141,15 @@ pub fn Sides.keys_with_rows(self, range: KeyRange<K>, matches: fn(K) -> Bool) ->
   keys_in(@rows, range, matches)
 }
 
+// Returns the parts of a range that haven't been listed.
+pub fn Sides.uncovered_parts(self, range: KeyRange<K>) -> List<KeyRange<K>> {
+  @coverage.parts_at_most(range, false)
+}
+
 fn Sides.observed_without_row(self, key: K) -> Observed<V> {
   if @coverage.get(key) { :absent } else { :unknown }
 }
 
 fn Row.status<V: Equal>(self) -> Status? { compare(@wanted, @observed) }
+
+fn Row.is_forgotten(self) -> Bool { @wanted is none and @observed is :unknown }

@@ -65,6 +65,10 @@ fn measure(setting: Setting, size: Int) -> Map<Text, Duration> {
   // The counts are in the order unknown, missing, surplus, different, settled.
   times["named"] = best_time(edit files, look, ["photos/"])
   check_counts(files, [size, size, size + 2, size, size])
+
+  // The first report without the subfolder has to change its keys. The rest mustn't visit them.
+  times["gone"] = best_time(edit files, look, [])
+  check_counts(files, [0, 4 * size, 2, 0, 0])
   times
 }
 

@@ -161,3 +161,23 @@ test "a page leaves the rows that a listing at its look's opening would have" {
   expect [1, 2, 3, 4].map(key => map.observed(key)) == [:absent, :absent, :unknown, :absent]
   expect sides.row_count(map.sides) == 1 and sides.cut_count(map.sides) == 0
 }
+
+test "the folders of a whole tree merge into one listed range, and leave nothing else behind" {
+  var map = WantedMap<Text, Int>.new()
+  map.report_absent("d/s/absent")
+  report_folder(edit map, "d/", Map(), ["d/s/"])
+  map.forget("d/forgotten")
+  expect looks.news_count(map.looks) == 0 and map.sides.forgotten.size() == 1
+
+  older = map.open_look(KeyRange {})
+  newer = map.open_look(KeyRange {})
+  report_folder(edit map, "", Map(), ["e/", "d/"])
+  report_folder_page(edit map, newer, "d/", Map(), ["d/s/"])
+  for folder in ["e/", "d/s/"] { report_folder(edit map, folder, Map(), []) }
+  expect sides.row_count(map.sides) == 0 and map.sides.forgotten.size() == 0
+  expect sides.cut_count(map.sides) == 1  // The range starts at "", and has no end.
+
+  _ = map.open_look(KeyRange {})
+  for look in [older, newer] { map.close_look(look) }
+  expect looks.news_count(map.looks) == 0
+}

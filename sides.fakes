@@ -1,4 +1,6 @@
 // Lets the map's tests see how much it remembers.
-pub fn row_count(sides: Sides<Int, Int>) -> Size { sides.rows.size }
+pub fn row_count<K: Key + Ordered + Copy + Owned>(sides: Sides<K, Int>) -> Size { sides.rows.size }
 
-pub fn cut_count(sides: Sides<Int, Int>) -> Size { range_map.cut_count(sides.coverage) }
+pub fn cut_count<K: Key + Ordered + Copy + Owned>(sides: Sides<K, Int>) -> Size {
+  range_map.cut_count(sides.coverage)
+}

@@ -34,6 +34,11 @@ pub fn KeyList.remove(edit self, key: K) {
 
 // Returns the keys that are in a range, and pass a test.
 pub fn KeyList.keys_in(self, range: KeyRange<K>, matches: fn(K) -> Bool) -> List<K> {
+  claim every key in result { range.has(key) and matches(key) }
+  claim every key: K {
+    if range.has(key) and @has(key) and matches(key) { result.has(key) }
+  }
+
   key_range.keys_in(@keys, range, matches)
 }
 

@@ -160,3 +160,14 @@ pub spec fn Looks.has_set_range(self, was: Looks<K>, id: Int, range: KeyRange<K>
     other == id or @ranges.value_of(other) == was.ranges.value_of(other)
   }
 }
+
+// Whether `note_page` has been given each of these ranges, and nothing else has changed.
+pub spec fn Looks.has_noted_parts(self, was: Looks<K>, id: Int, parts: [KeyRange<K>]) -> Bool {
+  @has_the_same_looks_as(was)
+    and (every key: K { was.was_named_last(key) or not @was_named_last(key) })
+    and every other: Int, key: K {
+      not @is_open(other)
+        or (@stamp(key) > other)
+          == ((other < id and is_in_any(parts, key)) or was.stamp(key) > other)
+    }
+}

@@ -4,7 +4,10 @@
 // The calls here take any arguments, so this refuses a `require` that a user could break.
 must only panic explicitly
 
-import ./reconcile { KeyRange, Look, Observed, Status, WantedMap, Work, with_prefix }
+import ./folders { covers }
+import ./reconcile {
+  KeyRange, Look, Observed, Status, WantedMap, Work, report_folder, report_folder_page, with_prefix,
+}
 
 pub type Files = WantedMap<Text, Int>
 
@@ -22,6 +25,8 @@ pub type Call =
   | open_look(KeyRange<Text>)
   | report_page(Look<Text>, KeyRange<Text>, Map<Text, Int>)
   | close_look(Look<Text>)
+  | report_folder(Text, Map<Text, Int>, List<Text>)
+  | report_folder_page(Look<Text>, Text, Map<Text, Int>, List<Text>)
 
 // A key is judged absent only by an explicit report, or by a listing or a page that covers it.
 pub fn is_absent_only_if_told(name: Str, calls: [Call], key: Text) -> Files {
@@ -307,6 +312,12 @@ spec fn says_absent(call: Call, map_name: Str, key: Text) -> Bool {
     :report_listing(range, listing) => range.has(key) and not listing.has(key)
     :report_page(look, range, listing) =>
       look.map_name == map_name and look.range.has(key) and range.has(key) and not listing.has(key)
+    :report_folder(folder, listing, subfolders) =>
+      covers(folder, subfolders, key) and not listing.has(key)
+    :report_folder_page(look, folder, listing, subfolders) => look.map_name == map_name
+      and look.range.has(key)
+      and covers(folder, subfolders, key)
+      and not listing.has(key)
     :finish(work) => work.map_name == map_name and work.key == key and work.wanted is none
     else => false
   }
@@ -335,6 +346,9 @@ spec fn is_news(call: Call, look: Look<Text>, key: Text) -> Bool {
     :finish(work) => work.key == key
     :report_page(source, range, _) =>
       look.is_older_than(source) and source.range.has(key) and range.has(key)
+    :report_folder(folder, _, subfolders) => covers(folder, subfolders, key)
+    :report_folder_page(source, folder, _, subfolders) =>
+      look.is_older_than(source) and source.range.has(key) and covers(folder, subfolders, key)
     :want(_, _) | :unwant(_) | :start(_) | :release(_) | :open_look(_) | :close_look(_) => false
   }
 }
@@ -383,7 +397,10 @@ fn make(edit files: Files, call: Call) {
     if files.is_singled_out(key) {
       (old files).is_singled_out(key)
         or singles_out(call, files.name(), key)
-        or (call is :report_page(_, _, _) and (old files).was_forgotten_by_name(key))
+        or (call is :report_page(_, _, _)
+            | :report_folder(_, _, _)
+            | :report_folder_page(_, _, _, _)
+          and (old files).was_forgotten_by_name(key))
     }
   }
 
@@ -424,5 +441,9 @@ inline fn attempt(edit files: Files, call: Call) {
     :open_look(range) => _ = files.open_look(range)
     :report_page(look, range, listing) => files.report_page(look, range, listing)
     :close_look(look) => files.close_look(look)
+    :report_folder(folder, listing, subfolders) =>
+      report_folder(edit files, folder, listing, subfolders)
+    :report_folder_page(look, folder, listing, subfolders) =>
+      report_folder_page(edit files, look, folder, listing, subfolders)
   }
 }

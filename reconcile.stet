@@ -546,6 +546,29 @@ pub fn report_folder<V: Equal + Copy + Owned>(
   files: Map<Text, V>,
   subfolders: [Text],
 ) fails NotOneFolder {
+  claim succeeds == folders.is_well_formed(folder, files, subfolders)
+  claim if fails { identical(map, old map) }
+  claim if succeeds {
+    every key: Text {
+      if files.get(key) is some(value) {
+        identical(map.observed(key), :present(value))
+      } else if folders.covers(folder, subfolders, key) {
+        map.observed(key) is :absent
+      } else {
+        identical(map.observed(key), (old map).observed(key))
+      }
+    }
+  }
+
+  claim every look: Look<Text>, key: Text {
+    if succeeds and map.is_open(look) {
+      map.has_newer_news(look, key)
+        == ((old map).has_newer_news(look, key) or folders.covers(folder, subfolders, key))
+    }
+  }
+
+  claim map.has_only_taken_a_listing(old map)
+
   if not folders.is_one_folder(folder, files, subfolders) { fail NotOneFolder {} }
   map.report_parts(folders.covered_parts(KeyRange {}, folder, subfolders), files)
 }
@@ -559,6 +582,44 @@ pub fn report_folder_page<V: Equal + Copy + Owned>(
   files: Map<Text, V>,
   subfolders: [Text],
 ) fails LookRefusal | NotOneFolder | OutsideRange {
+  claim if look.map_name != map.name() {
+    fails :wrong_map
+  } else if not (old map).is_open(look) {
+    fails :already_closed
+  } else if not folders.is_well_formed(folder, files, subfolders) {
+    fails NotOneFolder
+  } else if any key, _ in files { not look.range.has(key) } {
+    fails OutsideRange
+  } else {
+    succeeds
+  }
+
+  claim if fails { identical(map, old map) }
+  claim if succeeds {
+    every key: Text {
+      if not (look.range.has(key) and folders.covers(folder, subfolders, key))
+          or (old map).has_newer_news(look, key) {
+        identical(map.observed(key), (old map).observed(key))
+      } else if files.get(key) is some(value) {
+        identical(map.observed(key), :present(value))
+      } else {
+        map.observed(key) is :absent
+      }
+    }
+  }
+
+  claim every other: Look<Text>, key: Text {
+    if succeeds and map.is_open(other) {
+      map.has_newer_news(other, key)
+        == ((old map).has_newer_news(other, key)
+          or (other.is_older_than(look)
+            and look.range.has(key)
+            and folders.covers(folder, subfolders, key)))
+    }
+  }
+
+  claim map.has_only_taken_a_listing(old map)
+
   map.check_open(look)
   if not folders.is_one_folder(folder, files, subfolders) { fail NotOneFolder {} }
   check_inside(look.range, files)
@@ -567,6 +628,25 @@ pub fn report_folder_page<V: Equal + Copy + Owned>(
 
 // A plain listing counts as the page of a look that has only just been opened.
 fn WantedMap.report_parts(edit self, parts: [KeyRange<K>], listing: Map<K, V>) {
+  proved require every key, _ in listing { key_range.is_in_any(parts, key) }
+  claim every key: K {
+    if listing.get(key) is some(value) {
+      identical(@observed(key), :present(value))
+    } else if key_range.is_in_any(parts, key) {
+      @observed(key) is :absent
+    } else {
+      identical(@observed(key), (old self).observed(key))
+    }
+  }
+
+  claim every id: Int, key: K {
+    if @looks.is_open(id) {
+      (@looks.stamp(key) > id) == ((old @looks).stamp(key) > id or key_range.is_in_any(parts, key))
+    }
+  }
+
+  claim @has_only_taken_a_listing(old self)
+
   look_id = @looks.open(KeyRange {})
   @set_parts(look_id, parts, listing)
   @looks.close(look_id)
@@ -574,9 +654,37 @@ fn WantedMap.report_parts(edit self, parts: [KeyRange<K>], listing: Map<K, V>) {
 
 // Takes a look's page that covers several ranges.
 fn WantedMap.set_parts(edit self, look_id: Int, parts: [KeyRange<K>], listing: Map<K, V>) {
-  for part in parts { @update_unlisted(look_id, part, listing) }
+  proved require @looks.is_open(look_id)
+  proved require every key, _ in listing { key_range.is_in_any(parts, key) }
+  spec was = old self
+  claim every key: K {
+    if not key_range.is_in_any(parts, key) or was.looks.stamp(key) > look_id {
+      identical(@observed(key), was.observed(key))
+    } else if listing.get(key) is some(value) {
+      identical(@observed(key), :present(value))
+    } else {
+      @observed(key) is :absent
+    }
+  }
+
+  claim @looks.has_noted_parts(was.looks, look_id, parts)
+  claim @has_only_taken_a_listing(was)
+
+  for at, part in parts {
+    invariant @wants_the_same_as(was) and @has_the_same_work_as(was)
+    invariant every key: K {
+      @has_judged(was, look_id, listing, key, key_range.is_in_any(parts[..at], key))
+    }
+
+    @update_unlisted(look_id, part, listing)
+  }
+
   @set_listed(look_id, listing)
-  for part in parts { @looks.note_page(look_id, part) }
+  for at, part in parts {
+    invariant @looks.has_noted_parts(was.looks, look_id, parts[..at])
+
+    @looks.note_page(look_id, part)
+  }
 }
 
 fn WantedMap.check_open(self, look: Look<K>) fails LookRefusal {
@@ -642,7 +750,20 @@ fn WantedMap.set_unlisted(edit self, look_id: Int, range: KeyRange<K>, listing: 
 // Does what `set_unlisted` does, without visiting the keys that an earlier listing found missing. A
 // small folder can have any number of those, in a subfolder that is gone or is yet to be made.
 fn WantedMap.update_unlisted(edit self, look_id: Int, range: KeyRange<K>, listing: Map<K, V>) {
-  for part in @sides.uncovered_parts(range) { @set_unlisted(look_id, part, listing) }
+  proved require @looks.is_open(look_id)
+  spec was = old self
+  claim @wants_the_same_as(was) and @has_the_same_work_as(was)
+  claim every key: K { @has_judged(was, look_id, listing, key, range.has(key)) }
+
+  parts = @sides.uncovered_parts(range)
+  for at, part in parts {
+    invariant @wants_the_same_as(was) and @has_the_same_work_as(was)
+    invariant every key: K {
+      @has_judged(was, look_id, listing, key, key_range.is_in_any(parts[..at], key))
+    }
+
+    @set_unlisted(look_id, part, listing)
+  }
 
   gone = @keys_that_may_exist(range, key => {
     not listing.has(key) and not @looks.has_newer_news(look_id, key)
@@ -653,6 +774,13 @@ fn WantedMap.update_unlisted(edit self, look_id: Int, range: KeyRange<K>, listin
 
 // Returns the keys in a range that have a row, aren't known to be absent, and pass a test.
 fn WantedMap.keys_that_may_exist(self, range: KeyRange<K>, matches: fn(K) -> Bool) -> List<K> {
+  claim every key in result { range.has(key) and matches(key) }
+  claim every key: K {
+    if range.has(key) and @has_row(key) and @observed(key) is not :absent and matches(key) {
+      result.has(key)
+    }
+  }
+
   @lists.list(:unknown).keys_in(range, matches)
     + @lists.list(:surplus).keys_in(range, matches)
     + @lists.list(:different).keys_in(range, matches)
@@ -828,6 +956,44 @@ pub spec fn WantedMap.observes_the_same_as(self, was: WantedMap<K, V>) -> Bool {
 
 pub spec fn WantedMap.has_the_same_work_as(self, was: WantedMap<K, V>) -> Bool {
   identical(@started, was.started) and @next_work_id == was.next_work_id
+}
+
+// The type's claims on every method don't reach the calls on folders, so those claim this instead.
+pub spec fn WantedMap.has_only_taken_a_listing(self, was: WantedMap<K, V>) -> Bool {
+  @name == was.name
+    and @wants_the_same_as(was)
+    and @has_the_same_work_as(was)
+    and (every id: Int { @looks.ranges.value_of(id) == was.looks.ranges.value_of(id) })
+    and @looks.next_id >= was.looks.next_id
+    and @forgets_no_key_by_name(was)
+    and (@has_no_needless_row() or not was.has_no_needless_row())
+    and every key: K {
+      was.is_singled_out(key) or was.was_forgotten_by_name(key) or not @is_singled_out(key)
+    }
+}
+
+// Whether a key is as a page has to leave it, before the keys that it lists are set.
+spec fn WantedMap.has_judged(
+  self,
+  was: WantedMap<K, V>,
+  look_id: Int,
+  listing: Map<K, V>,
+  key: K,
+  is_on_page: Bool,
+) -> Bool {
+  is_set = is_on_page and was.looks.stamp(key) <= look_id
+  is_observed_right = if is_set {
+    @sides.is_covered(key) and (listing.has(key) or @observed(key) is :absent)
+  } else {
+    identical(@observed(key), was.observed(key))
+  }
+
+  is_covered_right = @sides.is_covered(key) == was.sides.is_covered(key)
+    or (@sides.is_covered(key) and is_on_page and (is_set or was.looks.was_named_last(key)))
+  is_row_right = was.sides.has_needless_row(key)
+    or not @sides.has_needless_row(key)
+    or (listing.has(key) and was.looks.stamp(key) <= look_id)
+  is_observed_right and is_covered_right and is_row_right
 }
 
 // Each of these says that one key has a new value, and that every other key is as it was.

@@ -4,7 +4,7 @@ import sorted { SortedMap }
 import ./comparison { Observed, Status, compare }
 import ./range_map { RangeMap }
 import ./key_list { KeyList }
-import ./key_range { KeyRange, keys_in }
+import ./key_range { KeyRange, is_in_any, keys_in }
 
 data Row<V> { wanted: V?, observed: Observed<V> }
 
@@ -18,6 +18,9 @@ pub type Sides<K: Key + Ordered + Copy + Owned, V: Equal + Copy + Owned> {
   pub readonly forgotten: KeyList<K>,
 }
   claim @rows.is_valid()
+  claim every key: K {
+    @forgotten.has(key) == (@rows.value_of(key) is some(row) and row.is_forgotten())
+  }
 
 // A key's status before and after an edit.
 pub data Transition { was: Status?, now: Status? }
@@ -143,6 +146,10 @@ pub fn Sides.keys_with_rows(self, range: KeyRange<K>, matches: fn(K) -> Bool) ->
 
 // Returns the parts of a range that haven't been listed.
 pub fn Sides.uncovered_parts(self, range: KeyRange<K>) -> List<KeyRange<K>> {
+  claim every key: K {
+    is_in_any(result, key) == (range.has(key) and not @is_covered(key))
+  }
+
   @coverage.parts_at_most(range, false)
 }
 

@@ -28,6 +28,10 @@ pub type Call =
   | report_folder(Text, Map<Text, Int>, List<Text>)
   | report_folder_page(Look<Text>, Text, Map<Text, Int>, List<Text>)
 
+// What a page says, whichever of the two calls reports it.
+pub data Answer { scope: Scope, listing: Map<Text, Int> }
+pub type Scope = range(KeyRange<Text>) | folder(Text, List<Text>)
+
 // A key is judged absent only by an explicit report, or by a listing or a page that covers it.
 pub fn is_absent_only_if_told(name: Str, calls: [Call], key: Text) -> Files {
   claim if result.observed(key) is :absent or result.status(key) == :missing {
@@ -124,8 +128,7 @@ pub fn page_keeps_newer_news(
   look: Look<Text>,
   news: Call,
   calls: [Call],
-  range: KeyRange<Text>,
-  listing: Map<Text, Int>,
+  answer: Answer,
   key: Text,
 ) -> Observed<Int> {
   spec is_newer = (old files).is_open(look) and is_news(news, look, key)
@@ -134,7 +137,7 @@ pub fn page_keeps_newer_news(
   attempt(edit files, news)
   make_each(edit files, calls)
   before_page = files.observed(key)
-  files.report_page(look, range, listing)
+  report_answer(edit files, look, answer)
   before_page
 }
 
@@ -146,8 +149,7 @@ pub fn page_never_undoes_work(
   earlier: [Call],
   work: Work<Text, Int>,
   later: [Call],
-  range: KeyRange<Text>,
-  listing: Map<Text, Int>,
+  answer: Answer,
 ) -> Bool {
   claim if succeeds { result }
 
@@ -157,7 +159,7 @@ pub fn page_never_undoes_work(
   make_each(edit files, later)
   prove if files.is_open(look) { files.has_newer_news(look, work.key) }
   before_page = (files.observed(work.key), files.status(work.key))
-  files.report_page(look, range, listing)
+  report_answer(edit files, look, answer)
   (files.observed(work.key), files.status(work.key)) == before_page
 }
 
@@ -167,26 +169,26 @@ pub fn page_sets_every_other_key(
   edit files: Files,
   look_range: KeyRange<Text>,
   calls: [Call],
-  range: KeyRange<Text>,
-  listing: Map<Text, Int>,
+  answer: Answer,
   key: Text,
 ) -> (Look<Text>, Observed<Int>) {
   claim if succeeds and result is (look, before_page) {
-    if not (look_range.has(key) and range.has(key)) {
+    if not (look_range.has(key) and answer.scope.has(key)) {
       files.observed(key) == before_page
     } else if every call in calls { not is_news(call, look, key) } {
-      files.observed(key) == if listing.get(key) is some(value) { :present(value) } else { :absent }
+      files.observed(key)
+        == if answer.listing.get(key) is some(value) { :present(value) } else { :absent }
     }
   }
 
   look = files.open_look(look_range)
   make_each(edit files, calls)
   before_page = files.observed(key)
-  files.report_page(look, range, listing)
+  report_answer(edit files, look, answer)
   (look, before_page)
 }
 
-pub data Page { look: Look<Text>, range: KeyRange<Text>, listing: Map<Text, Int> }
+pub data Page { look: Look<Text>, answer: Answer }
 
 // Swapping two looks' pages changes neither what is observed, nor what any later page will set.
 pub fn order_of_pages_makes_no_difference(files: Files, a: Page, b: Page) -> (Files, Files) {
@@ -195,10 +197,10 @@ pub fn order_of_pages_makes_no_difference(files: Files, a: Page, b: Page) -> (Fi
   }
 
   var a_first = copy files, b_first = copy files
-  a_first.report_page(a.look, a.range, a.listing)
-  a_first.report_page(b.look, b.range, b.listing)
-  b_first.report_page(b.look, b.range, b.listing)
-  b_first.report_page(a.look, a.range, a.listing)
+  report_answer(edit a_first, a.look, a.answer)
+  report_answer(edit a_first, b.look, b.answer)
+  report_answer(edit b_first, b.look, b.answer)
+  report_answer(edit b_first, a.look, a.answer)
   (a_first, b_first)
 }
 
@@ -208,7 +210,7 @@ pub fn closed_look_stays_closed(edit files: Files, page: Page, calls: [Call]) {
 
   files.close_look(page.look)
   make_each(edit files, calls)
-  files.report_page(page.look, page.range, page.listing)
+  report_answer(edit files, page.look, page.answer)
 }
 
 // A key that is neither wanted nor present has no row, unless it was reported absent or forgotten
@@ -350,6 +352,21 @@ spec fn is_news(call: Call, look: Look<Text>, key: Text) -> Bool {
     :report_folder_page(source, folder, _, subfolders) =>
       look.is_older_than(source) and source.range.has(key) and covers(folder, subfolders, key)
     :want(_, _) | :unwant(_) | :start(_) | :release(_) | :open_look(_) | :close_look(_) => false
+  }
+}
+
+spec fn Scope.has(self, key: Text) -> Bool {
+  match self {
+    :range(range) => range.has(key)
+    :folder(folder, subfolders) => covers(folder, subfolders, key)
+  }
+}
+
+inline fn report_answer(edit files: Files, look: Look<Text>, answer: Answer) {
+  match answer.scope {
+    :range(range) => files.report_page(look, range, answer.listing)
+    :folder(folder, subfolders) =>
+      report_folder_page(edit files, look, folder, answer.listing, subfolders)
   }
 }
 

@@ -4,7 +4,9 @@
 // The calls here take any arguments, so this refuses a `require` that a user could break.
 must only panic explicitly
 
-import ./folders { covers }
+part proofs/walks
+
+import ./folders { covers, is_file_key, is_well_formed }
 import ./reconcile {
   KeyRange, Look, Observed, Status, WantedMap, Work, report_folder, report_folder_page, with_prefix,
 }
@@ -213,6 +215,33 @@ pub fn closed_look_stays_closed(edit files: Files, page: Page, calls: [Call]) {
   report_answer(edit files, page.look, page.answer)
 }
 
+pub data FolderListing { folder: Text, files: Map<Text, Int>, subfolders: List<Text> }
+
+// Whatever the map held, reporting every folder of an unchanging tree leaves it observing just what
+// one complete listing would. The folders may come in any order, and more than once.
+pub fn walk_equals_one_listing(
+  files: Files,
+  tree: Map<Text, Int>,
+  walk: [FolderListing],
+) -> (Files, Files) {
+  claim if is_walk_of(tree, walk) { succeeds and result.0.observes_the_same_as(result.1) }
+
+  var walked = copy files, listed = copy files
+  listed.report_listing(KeyRange {}, tree)
+  for at, step in walk {
+    invariant every key: Text {
+      if is_walk_of(tree, walk) and reaches(walk[..at], key) {
+        walked.observed(key) == listed.observed(key)
+      }
+    }
+
+    report_folder(edit walked, step.folder, step.files, step.subfolders)
+  }
+
+  proof walk_reaches_every_key(tree, walk)
+  (walked, listed)
+}
+
 // A key that is neither wanted nor present has no row, unless it was reported absent or forgotten
 // by name.
 pub fn keeps_a_row_only_if_needed(name: Str, calls: [Call], key: Text) -> Files {
@@ -352,6 +381,30 @@ spec fn is_news(call: Call, look: Look<Text>, key: Text) -> Bool {
     :report_folder_page(source, folder, _, subfolders) =>
       look.is_older_than(source) and source.range.has(key) and covers(folder, subfolders, key)
     :want(_, _) | :unwant(_) | :start(_) | :release(_) | :open_look(_) | :close_look(_) => false
+  }
+}
+
+// Whether these are true listings of a tree's top, and of each subfolder that one of them names.
+spec fn is_walk_of(tree: Map<Text, Int>, walk: [FolderListing]) -> Bool {
+  visits(walk, "") and every step in walk {
+    step.is_true_of(tree) and every subfolder in step.subfolders { visits(walk, subfolder) }
+  }
+}
+
+spec fn visits(walk: [FolderListing], folder: Str) -> Bool {
+  any step in walk { step.folder == folder }
+}
+
+// It has just the folder's files, and names each subfolder that has any. It may name empty ones.
+spec fn FolderListing.is_true_of(self, tree: Map<Text, Int>) -> Bool {
+  is_well_formed(@folder, @files, @subfolders) and every key: Text {
+    if is_file_key(@folder, key) {
+      @files.get(key) == tree.get(key)
+    } else if tree.has(key) and key.starts_with(@folder) {
+      any subfolder in @subfolders { key.starts_with(subfolder) }
+    } else {
+      true
+    }
   }
 }
 

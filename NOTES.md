@@ -29,7 +29,7 @@ None. The owner has decided these:
 17. News is freed once the looks that were open when it came are closed.
 18. A folder's listing covers the keys that start with the folder, except those that start with a subfolder that it names. It sets no other key, and is news of no other. As a page, it covers only those in its look's range.
 19. Reporting every folder of an unchanging tree, from the top down, ends with the map observing just what one complete listing would give.
-20. Reporting a small folder is quick, however large the map.
+20. Reporting a small folder is quick, however large the map, apart from the keys that it has to change and the open looks' news of the keys that it covers.
 
 # Other rules
 - Work stays in progress until it's finished or released, even if its key settles or leaves the map meanwhile.

@@ -1,5 +1,5 @@
 # reconcile
-A map with a wanted side and an observed side for every key, for sync tools and device managers. You edit the wanted values and report the observed ones, singly or as a complete listing of a key range. The map keeps live lists of what still needs doing, so you never compare two whole maps.
+A map with a wanted side and an observed side for every key, for sync tools and device managers. You edit the wanted values and report the observed ones, singly or as a complete listing of a key range or a [folder](#folders). The map keeps live lists of what still needs doing, so you never compare two whole maps.
 
 Add it to your program with `stet add PATH/TO/THIS/FOLDER local/reconcile`.
 
@@ -69,6 +69,8 @@ Every status but `:settled` is *outstanding*. A key can be any type that has `<`
 | `close_look(look)` | Ends a look, whether it succeeded or not. Its pages stand, and it says nothing about other keys. It fails with `:wrong_map` if `look.map_name` isn't exactly the map's name, and otherwise with `:already_closed` if the look has been closed. |
 | `all_looks()`, `look_count()` | Reads the open looks, oldest first, so that you can close a lost one. |
 
+A map with Text keys also has [two calls for folders](#folders).
+
 A range is `KeyRange {}` for all keys, `with_prefix("a/")`, or one with ends of your own, such as `KeyRange { low: :excluded(previous), high: :included(last) }` for a page of a long listing.
 
 - **A plain report counts when it arrives.** The map has no clock. So if anything else can happen while you ask the device, open a [look](#looks) first, and report the answer as its page.
@@ -79,7 +81,7 @@ A range is `KeyRange {}` for all keys, `with_prefix("a/")`, or one with ends of 
 - **If you have several maps, give each a name of its own,** as in `WantedMap<Text, Int>.new("lamp#1")`. They then refuse each other's work and looks, and a shared pool of workers can send each `Work` back by its `map_name`. Maps with the same name, including copies and unnamed maps, can't be told apart. One may take another's work for its own attempt at that key, and settle a key that was never written, or take another's look for one of its own.
 - **Give a map that is made anew a new name,** such as "lamp#2" after a reconnection, so that it refuses the old map's work and looks. Or keep the map, and call `forget_range(KeyRange {})` to start afresh. Either way, open a new look afterward, and ask the device again. Don't report an earlier answer under the new look.
 - **If a worker of the old map may still have written to the device,** the new map knows nothing of that write, even if the old map accepted its `finish`. Wait until that worker has stopped, and the new map has no work in progress on the key. Only then open a look at the key on the new map, ask the device and report its page, even if the key is settled or isn't wanted there. Don't trust `is_done()` until you have.
-- **Absences take memory.** Outside a listed range, a reported absence or a finished removal is remembered until a listing, a page or `forget_range` covers it. So is whatever you forget inside one. Each listed range is remembered too, and those that overlap or meet at the same key are merged. So start a page at `:excluded(9)` if the last ended at `:included(9)`, since `:included(10)` wouldn't be merged with it.
+- **Absences take memory.** Outside a listed range, a reported absence or a finished removal is remembered until a listing, a page or `forget_range` covers it. So is whatever you forget inside one, with a second copy of its key if it isn't wanted. Each listed range is remembered too, and those that overlap or meet at the same key are merged. So start a page at `:excluded(9)` if the last ended at `:included(9)`, since `:included(10)` wouldn't be merged with it.
 
 Each `Work` holds a copy of its map's name, and keys that aren't being worked on hold none. Counts take constant time. A call on one key is a few searches of sorted maps. `keys` and `next` take time only for the keys that they return, and a listing for its own and for what the map holds in its range. With a million paths as keys, an edit took 1 to 8 µs, the most when keys came in no order, and a listing about 1 µs a key.
 
@@ -122,7 +124,7 @@ next: hall/floor
 ```
 
 A page takes effect at once, and counts as a plain listing would have at the moment when its look was opened. So it leaves alone just the keys that have *newer news*. That's any of these since the opening, even if it only repeated what the map held:
-- a `report` or `report_absent` of the key, or a `report_listing` that covers it;
+- a `report` or `report_absent` of the key, or a `report_listing` or `report_folder` that covers it;
 - a `finish` of work on it, whenever that started;
 - a `forget` of it, or a `forget_range` that covers it;
 - a page that covers it, from a look that was opened later, even one that has been closed.
@@ -138,10 +140,64 @@ Wanting, unwanting, starting, releasing and refused calls are no news. Where one
 
 With a million paths in no order, starting and finishing each took 9 µs with no look open, and 13 µs with either one or 10,000. Their news took about 200 MB, a page about 1 µs a key, and freeing it all under a second.
 
+## Folders
+A file server or an object store answers one folder at a time, with its files and the names of its subfolders. A map with Text keys takes each answer as it comes.
+
+```stet
+import local/reconcile { WantedMap, report_folder }
+
+fn main() {
+  var site = WantedMap<Text, Int>.new()
+  for path in ["index.html", "img/logo.png", "news/today.html"] { site.want(path, 1) }
+
+  // Walk the tree from its top. That has no "news/", so all that was wanted there is missing.
+  var waiting: List<Text> = [""]
+  while waiting.pop() is some(folder) {
+    (files, subfolders) = list_folder(folder)
+    report_folder(edit site, folder, files, subfolders)
+    waiting.append(subfolders)
+  }
+
+  Console.print("settled: {site.keys(:settled).join(", ")}")
+  Console.print("missing: {site.keys(:missing).join(", ")}")
+  Console.print("surplus: {site.keys(:surplus).join(", ")}")
+}
+
+// Stands in for a call to the device.
+fn list_folder(folder: Str) -> (Map<Text, Int>, List<Text>) {
+  match folder {
+    "" => (Map.of_pairs([("index.html", 1)]), ["img/"])
+    "img/" => (Map.of_pairs([("img/logo.png", 1), ("img/old.png", 1)]), ["img/drafts/"])
+    else => (Map(), [])
+  }
+}
+```
+It prints:
+```
+settled: img/logo.png, index.html
+missing: news/today.html
+surplus: img/old.png
+```
+
+These two are functions that you import, and not methods, since they're only for Text keys.
+
+| Call | What it does |
+|-|-|
+| `report_folder(edit map, folder, files, subfolders)` | Reports all that a folder has. It fails with `NotOneFolder` if the folder, a file or a subfolder has the wrong form. |
+| `report_folder_page(edit map, look, folder, files, subfolders)` | The same, as a page of a [look](#looks), so use it if anything else can happen while you ask the device. It fails as `close_look` does, then with `NotOneFolder`, and then with `OutsideRange` if a file isn't in the look's range. A subfolder outside that range is no error. |
+
+- **Write each name in full.** The folder is "" for the top, or ends with "/". A file is the folder and then any text without a "/". A subfolder is written as a file is, and then a "/". Subfolders may come in any order, and be repeated.
+- **A folder's listing covers every key that starts with the folder, except those in the subfolders that it names.** What it covers and leaves out is absent, even if you only want it later. That includes everything in a subfolder that it doesn't name. So if the device answers in pieces, gather them first, and if it fails to answer, report nothing.
+- **Naming a subfolder says nothing about its keys,** which stay as they were until you report it. Nor does it make the subfolder a key. If a store has an object called "d/", list that as a file of "d/".
+
+A folder's listing takes time for its own files and subfolders, and for the keys that it changes. It never visits the subfolders that it names, nor again the keys that a listing has found missing. So a small folder is quick however large the map is, apart from the one report that finds a large subfolder gone. While looks are open, it can also take time for the news where it covers. A folder of two files took 2 to 15 µs above 600,000 keys, and one with a million files and a million subfolders in no order took 13 s.
+
 ## What's proved
 - Each key that is wanted or present is in exactly one list, the one that a fresh comparison of its two sides gives, and the counts are exact.
 - A key is judged absent only after `report_absent`, a finished removal of the map's own, or a listing or a page that covers it and leaves it out.
 - A range has just the keys between its ends, and `with_prefix` just the texts that start with the prefix. So a listing of "a/" says nothing about "ab/x".
+- A folder's listing or page is refused as not of one folder just when it has the wrong form, unless its look is refused first. It covers just the keys that are in the folder and in none of the subfolders that it names, and as a page only those in its look's range. All that's said here of pages holds for a folder's too.
+- Whatever the map held, giving `report_folder` every folder of an unchanging tree, in any order, leaves it observing just what one complete listing would.
 - Finishing work for a value that is no longer the wanted one never settles the key, and `next` offers it again. Finishing it for the wanted value leaves the key nothing to do.
 - `next` gives only outstanding keys that nobody is working on, in order, and skips none. A key has at most one worker, and work that has ended can never end a later attempt.
 - A map keeps the name that it was given, and all its work has that name. It refuses work from a map with another name, with `:wrong_map`, and changes nothing. It accepts its own work until that has ended, whatever other maps' work it's offered meanwhile.
@@ -150,7 +206,7 @@ With a million paths in no order, starting and finishing each took 9 µs with no
 - Opening or closing a look changes no key and no work. A look is open until it's closed, and never passes for a later one. `all_looks` has just the open ones, oldest first, each with its range and the map's name.
 - When `is_done()` is true, every wanted key is observed with its value, and no other key is observed as present. If no other work is in progress, a pass that finishes each key from `next` makes it true.
 - Each edit changes just the keys and the side that it names. A call is refused only in the cases above, with the reason given there, and then changes nothing.
-- A key that is neither wanted nor present is dropped from the map, unless you reported it absent, finished its removal or gave it to `forget`. A listing or `forget_range` drops those too. Work in progress is kept until it ends. This leaves out the news for open looks, of which none is kept once they're all closed.
+- A key that is neither wanted nor present is dropped from the map, unless you reported it absent, finished its removal or gave it to `forget`. A `report_listing` or `forget_range` drops those too. Work in progress is kept until it ends. This leaves out the news for open looks, of which none is kept once they're all closed.
 - No call hangs, and none that only reads can panic.
 
 They're the claims in reconcile.stet and the laws in proved.stet.
@@ -164,7 +220,9 @@ They're the claims in reconcile.stet and the laws in proved.stet.
 
 ### What's only tested
 - The words of each refusal's message, and that a map's name is `""` if you give none.
-- That listed ranges are merged, and that forgotten ones are freed.
+- That listed ranges are merged, and that forgotten ones are freed. Also that a folder's listing drops the absences and forgotten keys that it covers.
+- That a walk in a look's pages observes what one complete page would.
+- That a small folder's report doesn't scan a large subfolder, whether it's named or long gone (test/small_folders.stet), and that a million folders go through in time (test/million_folders.stet).
 - That news is freed while other looks stay open.
 - That no count, no opening of a look, and no call on a few keys or a small range scans the map, with looks open or not (test/no_scans.stet). Also that a million keys or looks go through in time (test/million_keys.stet, test/million_looks.stet). The times above, and the memory that names and news take, were measured by hand.
 - That an edit can't panic anywhere else. test/no_panics.sh checks the compiler's list of the places that can.
@@ -172,4 +230,4 @@ They're the claims in reconcile.stet and the laws in proved.stet.
 - That other types of key and value work.
 - That the examples above print what they say, and that a user can't edit a `Work` or a `Look` (test/as_a_user.sh).
 
-The whole map is also tested against a plain model, alone and beside a map with another name, and with several workers and listers at once.
+The whole map is also tested against a plain model, alone and beside a map with another name, and with several workers and listers at once. Folders have a model of their own, in which their listings and pages meet other news.

@@ -196,17 +196,20 @@ A folder's listing takes time for its own files and subfolders, and for the keys
 - Each key that is wanted or present is in exactly one list, the one that a fresh comparison of its two sides gives, and the counts are exact.
 - A key is judged absent only after `report_absent`, a finished removal of the map's own, or a listing or a page that covers it and leaves it out.
 - A range has just the keys between its ends, and `with_prefix` just the texts that start with the prefix. So a listing of "a/" says nothing about "ab/x".
-- A folder's listing or page is refused as not of one folder just when it has the wrong form, unless its look is refused first. It covers just the keys that are in the folder and in none of the subfolders that it names, and as a page only those in its look's range. All that's said here of pages holds for a folder's too.
-- Whatever the map held, giving `report_folder` every folder of an unchanging tree, in any order, leaves it observing just what one complete listing would.
 - Finishing work for a value that is no longer the wanted one never settles the key, and `next` offers it again. Finishing it for the wanted value leaves the key nothing to do.
 - `next` gives only outstanding keys that nobody is working on, in order, and skips none. A key has at most one worker, and work that has ended can never end a later attempt.
 - A map keeps the name that it was given, and all its work has that name. It refuses work from a map with another name, with `:wrong_map`, and changes nothing. It accepts its own work until that has ended, whatever other maps' work it's offered meanwhile.
 - A page never changes a key that has newer news, so it never undoes work that finished after its look was opened. It sets every other key that it covers, and none that it doesn't.
-- Swapping the pages of two looks changes neither what is observed nor what later pages will set, so the order in which different looks' pages arrive makes no difference.
+- The order in which different looks' pages arrive makes no difference, either to what is observed or to what later pages will set.
 - Opening or closing a look changes no key and no work. A look is open until it's closed, and never passes for a later one. `all_looks` has just the open ones, oldest first, each with its range and the map's name.
+- `report_folder` makes each listed file present. Every other key that starts with the folder becomes absent, unless it's in a subfolder that the listing names. No other key changes.
+- `report_folder_page` does the same within its look's range, and keeps the rules for pages above.
+- Both fail with `NotOneFolder` just when the folder, a file or a subfolder has the wrong form, unless the look is refused first.
+- Once you've given `report_folder` the top and every other folder of an unchanging tree, the map observes just what one complete listing would give. That holds in any order, and whatever the map held before.
 - When `is_done()` is true, every wanted key is observed with its value, and no other key is observed as present. If no other work is in progress, a pass that finishes each key from `next` makes it true.
 - Each edit changes just the keys and the side that it names. A call is refused only in the cases above, with the reason given there, and then changes nothing.
-- A key that is neither wanted nor present is dropped from the map, unless you reported it absent, finished its removal or gave it to `forget`. A `report_listing` or `forget_range` drops those too. Work in progress is kept until it ends. This leaves out the news for open looks, of which none is kept once they're all closed.
+- A key that is neither wanted nor present is dropped from the map, unless you reported it absent, finished its removal or gave it to `forget`. A `report_listing` or `forget_range` that covers it drops it even then. A copy may remain in work in progress, in the news for open looks, or as the end of a range.
+- No news is kept once all looks are closed.
 - No call hangs, and none that only reads can panic.
 
 They're the claims in reconcile.stet and the laws in proved.stet.
@@ -214,6 +217,7 @@ They're the claims in reconcile.stet and the laws in proved.stet.
 ### Where the proofs stop
 - They're checked for Text keys and Int values. A value that isn't equal to itself, such as a NaN, never settles, so a map that wants one is never done.
 - They're about what you report. They can't show that a report is true or recent, or that you opened a look before you asked the device.
+- They can't show that you reported every folder. `is_done()` can be true while a subfolder that you named is still to be reported, so finish the walk before you trust it.
 - A map's own work or look means one with its name. They can't show that you gave your maps different names.
 - They assume the claims of Stet's own libraries.
 - They cover the edits that return or are refused. An edit checks at run time that its counts of keys, attempts and looks don't overflow, and would panic if one did.

@@ -231,7 +231,7 @@ They're the claims in reconcile.stet and the laws in proved.stet.
 - That no count, no opening of a look, and no call on a few keys or a small range scans the map, with looks open or not (test/no_scans.stet). Also that a million keys or looks go through in time (test/million_keys.stet, test/million_looks.stet). The times above, and the memory that names and news take, were measured by hand.
 - That an edit can't panic anywhere else. test/no_panics.sh checks the compiler's list of the places that can.
 - That the advice on timeouts, late workers, forgotten keys and maps that are made anew leaves a device as wanted (tests/recovery.tests). It's followed with looks that take time, and with plain reports that are made at once.
-- That other types of key and value work.
+- That other types of key and value work, and that a program which uses them can be released (test/releases.sh).
 - That the examples above print what they say, and that a user can't edit a `Work` or a `Look` (test/as_a_user.sh).
 
 The whole map is also tested against a plain model, alone and beside a map with another name, and with several workers and listers at once. Folders have a model of their own, in which their listings and pages meet other news.

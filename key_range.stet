@@ -73,7 +73,7 @@ pub fn with_prefix(prefix: Str) -> KeyRange<Text> {
 }
 
 // Returns the keys of a sorted map that are in a range, and pass a test.
-pub fn keys_in<K: Key + Ordered + Copy + Owned, V>(
+internal fn keys_in<K: Key + Ordered + Copy + Owned, V>(
   map: SortedMap<K, V>,
   range: KeyRange<K>,
   matches: fn(K) -> Bool,

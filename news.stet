@@ -43,7 +43,7 @@ pub fn News.parts_not_covered_after(self, range: KeyRange<K>, stamp: Int) -> Lis
   @of_ranges.parts_at_most(range, stamp)
 }
 
-pub fn News.note_key(edit self, key: K, stamp: Int) {
+internal fn News.note_key(edit self, key: K, stamp: Int) {
   proved require stamp >= 0
   claim every other: K {
     @stamp(other)

@@ -46,7 +46,7 @@ demo/main.stet is a longer example, in which a file is edited during its upload.
 | **Wanted** | `:unknown` | `:missing` | `:settled` if the values are equal, or else `:different` |
 | **Not wanted** | none | none | `:surplus` |
 
-Every status but `:settled` is *outstanding*. A key can be any type that has `<` and can be a Map's key, and a value any that has `==`.
+Every status but `:settled` is *outstanding*. A key can be any type that has `<` and can be a Map's key, and a value any that has `==`. A program can be released with any of them, unless it has claims of its own that rest on the map's. Its release then proves the map's claims again for its types, which takes a minute or two. That passes with Int values and keys of `Int`, `Text`, `List<Text>`, `List<Int>` or a record that holds a `List<Text>`, and with Int keys and `Bool` or `F64` values. With other types, such a release may be refused.
 
 ## Calls
 | Call | What it does |
@@ -215,7 +215,7 @@ A folder's listing takes time for its own files and subfolders, and for the keys
 They're the claims in reconcile.stet and the laws in proved.stet.
 
 ### Where the proofs stop
-- They're checked for Text keys and Int values. A value that isn't equal to itself, such as a NaN, never settles, so a map that wants one is never done.
+- They're checked for Text keys and Int values. The claims of the edits in reconcile.stet, but not the laws, are also checked for `Int` and `List<Text>` keys. A value that isn't equal to itself, such as a NaN, never settles, so a map that wants one is never done.
 - They're about what you report. They can't show that a report is true or recent, or that you opened a look before you asked the device.
 - They can't show that you reported every folder. `is_done()` can be true while a subfolder that you named is still to be reported, so finish the walk before you trust it.
 - A map's own work or look means one with its name. They can't show that you gave your maps different names.
@@ -231,7 +231,7 @@ They're the claims in reconcile.stet and the laws in proved.stet.
 - That no count, no opening of a look, and no call on a few keys or a small range scans the map, with looks open or not (test/no_scans.stet). Also that a million keys or looks go through in time (test/million_keys.stet, test/million_looks.stet). The times above, and the memory that names and news take, were measured by hand.
 - That an edit can't panic anywhere else. test/no_panics.sh checks the compiler's list of the places that can.
 - That the advice on timeouts, late workers, forgotten keys and maps that are made anew leaves a device as wanted (tests/recovery.tests). It's followed with looks that take time, and with plain reports that are made at once.
-- That other types of key and value work, and that a program which uses them can be released (test/releases.sh).
+- That other types of key and value work, and that a program which uses them can be released (test/releases.sh), even with claims of its own (slow/releases_with_claims.sh, which the gate doesn't run).
 - That the examples above print what they say, and that a user can't edit a `Work` or a `Look` (test/as_a_user.sh).
 
 The whole map is also tested against a plain model, alone and beside a map with another name, and with several workers and listers at once. Folders have a model of their own, in which their listings and pages meet other news.

@@ -336,6 +336,26 @@ pub fn every_read_returns(files: Files, key: Text, status: Status, limit: Size, 
   _ = (files.all_looks(), files.look_count())
 }
 
+// A claim is proved only for the types that it's used with. The laws above use Text keys, and this
+// adds the kinds of key whose proofs go differently, since a caller's own claims may need those.
+pub fn uses_other_keys(number: Int, path: List<Text>) {
+  make_every_edit(number)
+  make_every_edit(path)
+}
+
+fn make_every_edit<K: Key + Ordered + Copy + Owned>(key: K) {
+  var map = WantedMap<K, Int>.new()
+  look = map.open_look(KeyRange {})
+  map.want(key, 1)
+  map.forget(key)
+  map.forget_range(KeyRange {})
+  map.report_listing(KeyRange {}, Map())
+  map.finish(map.start(key))
+  map.report_page(look, KeyRange {}, Map())
+  map.close_look(look)
+  map.unwant(key)
+}
+
 // Finishing a removal is an explicit report that the key is gone, unless it was another map's.
 spec fn says_absent(call: Call, map_name: Str, key: Text) -> Bool {
   match call {

@@ -1,5 +1,7 @@
 // Gives every possible key a value, which is set a range at a time.
 
+part proofs/cuts
+
 import sorted { Entry, SortedMap }
 import ./key_range { Bound, KeyRange, is_in_any }
 
@@ -70,6 +72,8 @@ pub fn RangeMap.raise(edit self, range: KeyRange<K>, value: T) {
 pub fn RangeMap.merge_at(edit self, cut: Cut<K>, limit: T) {
   claim every key: K {
     max(@value_of(key), limit) == max((old self).value_of(key), limit)
+  } by {
+    @has_edited_one_cut(old self, cut, (key, false))
   }
 
   value = @cuts.remove(cut) else return
@@ -88,18 +92,21 @@ pub fn RangeMap.parts_at_most(self, range: KeyRange<K>, limit: T) -> List<KeyRan
   var value = if start is some(cut) { @value_at(cut) } else { @first }
   for at, cut in cuts {
     invariant cut_below(rest.low) == if at == 0 { start } else { some(cuts[at - 1]) }
+    invariant rest.high == range.high
+    invariant every key: K { range.has(key) or not rest.has(key) }
     invariant value == @state_from(cut_below(rest.low))
     invariant every key: K {
       is_in_any(parts, key) == (range.has(key) and not rest.has(key) and @value_of(key) <= limit)
     }
 
-    proof @is_level_between(cut_below(rest.low), cut)
+    prove is_between(cut, cut_below(rest.low), cut_above(rest.high))
     part = split_off(edit rest, cut)
+    proof @is_level_in(part, start, cut_above(range.high), cuts, at)
     if value <= limit { parts.push(part) }
     value = @value_at(cut)
   }
 
-  proof @is_level_between(cut_below(rest.low), cut_above(rest.high))
+  proof @is_level_in(rest, start, cut_above(range.high), cuts, cuts.size)
   if value <= limit { parts.push(rest) }
   parts
 }
@@ -132,8 +139,7 @@ fn RangeMap.value_at(self, cut: Cut<K>) -> T {
 fn RangeMap.add_cut(edit self, cut: Cut<K>) {
   claim @has_cut(cut)
   claim every place: Cut<K> { @state(place) == (old self).state(place) } by {
-    (old self).floor_is_nearest(place)
-    (old self).floor_is_nearest(cut)
+    @has_edited_one_cut(old self, cut, place)
   }
 
   _ = @cuts.put(cut, @value_at(cut))
@@ -152,8 +158,7 @@ fn RangeMap.fill(edit self, start: Cut<K>?, end: Cut<K>?, value: T) {
       or @state(place)
         == if is_between(place, start, end) { value } else { (old self).state(place) }
   } by {
-    @floor_is_nearest(place)
-    (old self).floor_is_nearest(place)
+    if is_prepared { @has_filled(old self, start, end, value, place) }
   }
 
   @remove_between(start, end)
@@ -162,9 +167,7 @@ fn RangeMap.fill(edit self, start: Cut<K>?, end: Cut<K>?, value: T) {
 
 fn RangeMap.remove_if_needless(edit self, cut: Cut<K>) {
   claim every place: Cut<K> { @state(place) == (old self).state(place) } by {
-    @floor_is_nearest(place)
-    (old self).floor_is_nearest(place)
-    @floor_is_nearest(cut)
+    @has_edited_one_cut(old self, cut, place)
   }
 
   value = @cuts.remove(cut) else return
@@ -217,6 +220,17 @@ pub fn cut_above<K: Copy + Owned>(high: Bound<K>) -> Cut<K>? {
 fn split_off<K: Key + Ordered + Copy + Owned>(edit range: KeyRange<K>, cut: Cut<K>) -> KeyRange<K> {
   claim result.low == old range.low and cut_above(result.high) == cut
   claim cut_below(range.low) == cut and range.high == old range.high
+  claim every key: K {
+    if is_between(cut, cut_below(old range.low), cut_above(range.high)) {
+      (old range).has(key) == (result.has(key) or range.has(key))
+        and not (result.has(key) and range.has(key))
+    }
+  } by {
+    splits(cut_below(old range.low), cut, cut_above(range.high), (key, false))
+    has_keys_between(old range, key)
+    has_keys_between(result, key)
+    has_keys_between(range, key)
+  }
 
   (key, is_after) = cut
   low = replace(edit range.low, if is_after { :excluded(key) } else { :included(key) })
@@ -251,28 +265,8 @@ spec fn floor<K: Key + Ordered, T>(entries: [Entry<Cut<K>, T>], place: Cut<K>) -
   if last.key > place or (rest is some(cut) and cut > last.key) { rest } else { some(last.key) }
 }
 
-proof fn RangeMap.floor_is_nearest(self, place: Cut<K>) {
-  claim if floor(@cuts.entries(), place) is some(nearest) { nearest <= place and @has_cut(nearest) }
-  claim every cut: Cut<K> {
-    if @has_cut(cut) and cut <= place {
-      floor(@cuts.entries(), place) is some(nearest) and cut <= nearest
-    }
-  }
-}
-
 spec fn RangeMap.state_from(self, start: Cut<K>?) -> T {
   if start is some(cut) { @state(cut) } else { @first }
-}
-
-// The value only changes at a cut.
-proof fn RangeMap.is_level_between(self, start: Cut<K>?, end: Cut<K>?) {
-  require every cut: Cut<K> {
-    if is_between(cut, start, end) and @has_cut(cut) { start == cut }
-  }
-
-  claim every key: K {
-    if is_between((key, false), start, end) { @value_of(key) == @state_from(start) }
-  }
 }
 
 spec fn is_between<K: Key + Ordered>(place: Cut<K>, start: Cut<K>?, end: Cut<K>?) -> Bool {

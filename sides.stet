@@ -78,6 +78,7 @@ pub fn Sides.set_wanted(edit self, key: K, take wanted: V?) -> Transition {
   if row.is_forgotten() { @forgotten.remove(key) }
   row.wanted = wanted
   now = row.status()
+  prove has_only_set_row(@rows, old @rows, key, row)  // The search is far shorter with this.
   if row.wanted is none and row.observed == implied {
     _ = @rows.remove(key)
   } else if row.is_forgotten() {
@@ -105,6 +106,7 @@ pub fn Sides.set_observed(edit self, key: K, take observed: Observed<V>) -> Tran
   if row.is_forgotten() { @forgotten.remove(key) }
   row.observed = observed
   now = row.status()
+  prove has_only_set_row(@rows, old @rows, key, row)  // The search is far shorter with this.
   if row.wanted is none and row.observed == implied {
     _ = @rows.remove(key)
   } else if row.is_forgotten() {
@@ -160,3 +162,14 @@ fn Sides.observed_without_row(self, key: K) -> Observed<V> {
 fn Row.status<V: Equal>(self) -> Status? { compare(@wanted, @observed) }
 
 fn Row.is_forgotten(self) -> Bool { @wanted is none and @observed is :unknown }
+
+spec fn has_only_set_row<K: Key + Ordered, V>(
+  rows: SortedMap<K, Row<V>>,
+  was: SortedMap<K, Row<V>>,
+  key: K,
+  row: Row<V>,
+) -> Bool {
+  rows.is_valid() and identical(rows.value_of(key), some(row)) and every other: K {
+    other == key or identical(rows.value_of(other), was.value_of(other))
+  }
+}

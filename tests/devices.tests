@@ -1,0 +1,91 @@
+// Follows the README's advice on devices with rules of their own, and checks that no wanted file is
+// ever removed, and that the device ends as wanted. Keep `Caller` in step with that advice.
+
+import reconcile { WantedMap, report_folder }
+
+type Files = WantedMap<Text, Int>
+type Entry = (Text, Int)
+
+type Device { entries: List<Entry> = [], ignores_case: Bool = false }
+
+fn Device.takes_as_same(self, a: Str, b: Str) -> Bool {
+  a == b or (@ignores_case and a.equals_no_case_ascii(b))
+}
+
+fn Device.is_inside(self, name: Str, folder: Str) -> Bool {
+  @takes_as_same(name.first_bytes(folder.size), folder)
+}
+
+fn Device.find(self, name: Str) -> Int? {
+  @entries.find_where(((held, _)) => @takes_as_same(held, name))
+}
+
+// A file that is already there keeps its spelling.
+fn Device.write(edit self, name: Str, value: Int) {
+  if @find(name) is some(at) { @entries[at].1 = value } else { @entries.push((name, value)) }
+}
+
+fn Device.remove(edit self, name: Str) {
+  if @find(name) is some(at) { _ = @entries.remove(at) }
+}
+
+fn Device.list_folder(self, folder: Str) -> (List<Entry>, List<Text>) {
+  var files = List<Entry>(), subfolders = List<Text>()
+  for (name, value) in @entries.filter(((name, _)) => @is_inside(name, folder)) {
+    if name[folder.size..].find('/') is some(at) {
+      subfolders.push_unique(name[..=folder.size + at])
+    } else {
+      files.push((name, value))
+    }
+  }
+
+  (files, subfolders)
+}
+
+type Caller { device: Device, wishes: List<Entry>, map: Files = Files.new() }
+
+fn Caller.new(device: Device, wishes: List<Entry>) -> Caller {
+  var caller = Caller { device, wishes }
+  for (name, value) in wishes { caller.map.want(name, value) }
+  caller
+}
+
+fn Caller.walk(edit self) {
+  var waiting: List<Text> = [""]
+  while waiting.pop() is some(folder) {
+    (files, subfolders) = @device.list_folder(folder)
+    report_folder(edit @map, folder, Map.of_pairs(files), subfolders)
+    waiting.append(subfolders)
+  }
+}
+
+// This is the loop of the README's first example.
+fn Caller.work(edit self) {
+  var after: Text? = none
+  while @map.next(1, after) is [key] {
+    after = key
+    work = @map.start(key)
+    held = @wishes_on_device()
+    if work.wanted is some(value) { @device.write(key, value) } else { @device.remove(key) }
+    expect held.all(wish => @wishes_on_device().has(wish))
+    @map.finish(work)
+  }
+}
+
+fn Caller.wishes_on_device(self) -> List<Entry> {
+  @wishes.filter(((name, _)) => @device.find(name) is not none)
+}
+
+test "keys are compared exactly, so two spellings are two keys" {
+  var files = Files.new()
+  files.want("README", 2)
+  report_folder(edit files, "", Map.of_pairs([("readme", 1)]), [])
+  expect files.keys(:missing) == ["README"] and files.keys(:surplus) == ["readme"]
+}
+
+test "a device that ignores case keeps a file that is wanted under another spelling" {
+  var caller = Caller.new(Device { entries: [("readme", 1)], ignores_case: true }, [("README", 2)])
+  caller.walk()
+  caller.work()
+  expect caller.device.entries == [("readme", 2)] and caller.map.is_done()
+}

@@ -89,3 +89,34 @@ test "a device that ignores case keeps a file that is wanted under another spell
   caller.work()
   expect caller.device.entries == [("readme", 2)] and caller.map.is_done()
 }
+
+// Some of these differ only in case, and "." and "_" sort before "/" and between the two cases.
+const words: List<Text> = ["a", "A", "b", "B", "a.", "_"]
+
+type Word = Int where 0 <= it < 6
+type File { top: Word?, subfolder: Word?, name: Word, value: Int }
+
+fn File.path(self) -> Text {
+  folders = [@top, @subfolder].filter_map(word => word.map(at => "{words[at]}/"))
+  folders.join("") + words[@name]
+}
+
+fn Device.holding(take self, files: [File]) -> Device {
+  for file in files { @write(file.path(), file.value) }
+  self
+}
+
+test "whatever a device holds, it loses no wanted file and ends as wanted" (
+  held: List<File>,
+  wanted: List<File>,
+) {
+  empty = Device { ignores_case: each(false, true) }
+  goal = empty.holding(wanted)
+  var caller = Caller.new(empty.holding(held), goal.entries)
+  caller.walk()
+  caller.work()
+  expect caller.map.is_done() and caller.device.entries.size == goal.entries.size
+  for (name, value) in goal.entries {
+    expect caller.device.find(name) is some(at) and caller.device.entries[at].1 == value
+  }
+}

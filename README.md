@@ -40,6 +40,8 @@ remove hall/floor
 ```
 demo/main.stet is a longer example, in which a file is edited during its upload.
 
+**Keys are compared exactly.** On a device that ignores case, this loop can remove a file that you want. So read [Devices with rules of their own](#devices-with-rules-of-their-own) before you use it on files.
+
 ## Statuses
 | | Nothing reported | Absent | Present |
 |-|-|-|-|
@@ -192,6 +194,47 @@ These two are functions that you import, and not methods, since they're only for
 
 A folder's listing takes time for its own files and subfolders, and for the keys that it changes. It never visits the subfolders that it names, nor again the keys that a listing has found missing. So a small folder is quick however large the map is, apart from the one report that finds a large subfolder gone. While looks are open, it can also take time for the news where it covers. A folder of two files took 2 to 15 µs above 600,000 keys, and one with a million files and a million subfolders in no order took 13 s.
 
+## Devices with rules of their own
+The map knows nothing of how a device spells its names. This example is safe on a store that ignores the case of ASCII letters.
+
+```stet
+import local/reconcile { KeyRange, WantedMap }
+
+// Two names get the same key just if the store takes them for the same file.
+fn key_of(name: Str) -> Text { name.lower_ascii() }
+
+fn main() {
+  var store = WantedMap<Text, Int>.new()
+  store.want(key_of("README"), 2)
+  store.want(key_of("docs/Guide"), 1)
+
+  look = store.open_look(KeyRange {})
+  var found = Map<Text, Int>()
+  for (name, version) in list_store() { found[key_of(name)] = version }
+  store.report_page(look, look.range, found)
+  store.close_look(look)
+
+  Console.print("settled: {store.keys(:settled).join(", ")}")
+  Console.print("next: {store.next(10).join(", ")}")
+}
+
+// Stands in for a call to the device.
+fn list_store() -> List<(Text, Int)> { [("readme", 1), ("Docs/guide", 1)] }
+```
+It prints:
+```
+settled: docs/guide
+next: readme
+```
+
+### Spelling
+Keys are compared exactly, and texts byte for byte. So "README" and "readme" are two keys, and so are the two ways to write "é" in Unicode. **If your device takes two keys for one file, you can lose that file.** Say that you want "README" and it lists "readme". Then one is missing and the other surplus, so a worker writes the file and then removes it, and the map says that it's done.
+
+- **Give each file one key.** Put every name through one function, such as `key_of` above, before the map sees it. That goes for what you want, unwant, report, forget or ask about, and for folders, subfolders, prefixes and the ends of ranges.
+- **That function has to follow the device's own rule.** Two names get the same key just if the device takes them for the same file, and the key is a name of that file too. `lower_ascii` isn't enough for a device that also ignores the case of "É", or a dot at the end. If you don't know the rule, don't carry out removals.
+- **Two wanted names with the same key are one file.** The later `want` wins, and unwanting either unwants both.
+- **If you care how a new file is spelled,** keep each key's spelling in a table of your own, and look it up when you write.
+
 ## What's proved
 - Each key that is wanted or present is in exactly one list, the one that a fresh comparison of its two sides gives, and the counts are exact.
 - A key is judged absent only after `report_absent`, a finished removal of the map's own, or a listing or a page that covers it and leaves it out.
@@ -231,6 +274,7 @@ They're the claims in reconcile.stet and the laws in proved.stet.
 - That no count, no opening of a look, and no call on a few keys or a small range scans the map, with looks open or not (test/no_scans.stet). Also that a million keys or looks go through in time (test/million_keys.stet, test/million_looks.stet). The times above, and the memory that names and news take, were measured by hand.
 - That an edit can't panic anywhere else. test/no_panics.sh checks the compiler's list of the places that can.
 - That the advice on timeouts, late workers, forgotten keys and maps that are made anew leaves a device as wanted (tests/recovery.tests). It's followed with looks that take time, and with plain reports that are made at once.
+- That the advice on devices with rules of their own loses no wanted file, and leaves the device as wanted (tests/devices.tests). The only rule of spelling that's tried is to ignore the case of ASCII letters.
 - That other types of key and value work, and that a program which uses them can be released (test/releases.sh), even with claims of its own (slow/releases_with_claims.sh, which the gate doesn't run).
 - That the examples above print what they say, and that a user can't edit a `Work` or a `Look` (test/as_a_user.sh).
 

@@ -17,7 +17,7 @@ readme_block() {
 
 readme_block 1 > src/main.stet
 stet add "$package" local/reconcile
-for example in 1 3 5; do
+for example in 1 3 5 7; do
   readme_block "$example" > src/main.stet
   stet run src/main.stet > printed
   readme_block $((example + 1)) | diff - printed

@@ -46,15 +46,24 @@ type Caller { device: Device, wishes: List<Entry>, map: Files = Files.new() }
 
 fn Caller.new(device: Device, wishes: List<Entry>) -> Caller {
   var caller = Caller { device, wishes }
-  for (name, value) in wishes { caller.map.want(name, value) }
+  for (name, value) in wishes { caller.map.want(caller.key_of(name), value) }
   caller
+}
+
+fn Caller.key_of(self, name: Str) -> Text {
+  if @device.ignores_case { name.lower_ascii() } else { name }
+}
+
+fn Caller.listing_of(self, entries: [Entry]) -> Map<Text, Int> {
+  Map.of(entries, ((name, value)) => (@key_of(name), value))
 }
 
 fn Caller.walk(edit self) {
   var waiting: List<Text> = [""]
   while waiting.pop() is some(folder) {
-    (files, subfolders) = @device.list_folder(folder)
-    report_folder(edit @map, folder, Map.of_pairs(files), subfolders)
+    (files, names) = @device.list_folder(folder)
+    subfolders = names.map(name => @key_of(name))
+    report_folder(edit @map, folder, @listing_of(files), subfolders)
     waiting.append(subfolders)
   }
 }
@@ -67,7 +76,7 @@ fn Caller.work(edit self) {
     work = @map.start(key)
     held = @wishes_on_device()
     if work.wanted is some(value) { @device.write(key, value) } else { @device.remove(key) }
-    expect held.all(wish => @wishes_on_device().has(wish))
+    expect Set.of(@wishes_on_device()).has_all(Set.of(held))
     @map.finish(work)
   }
 }
@@ -96,6 +105,8 @@ const words: List<Text> = ["a", "A", "b", "B", "a.", "_"]
 type Word = Int where 0 <= it < 6
 type File { top: Word?, subfolder: Word?, name: Word, value: Int }
 
+type Tree = List<File> where it.size <= 30
+
 fn File.path(self) -> Text {
   folders = [@top, @subfolder].filter_map(word => word.map(at => "{words[at]}/"))
   folders.join("") + words[@name]
@@ -107,8 +118,8 @@ fn Device.holding(take self, files: [File]) -> Device {
 }
 
 test "whatever a device holds, it loses no wanted file and ends as wanted" (
-  held: List<File>,
-  wanted: List<File>,
+  held: Tree,
+  wanted: Tree,
 ) {
   empty = Device { ignores_case: each(false, true) }
   goal = empty.holding(wanted)

@@ -25,8 +25,11 @@ fn Device.write(edit self, name: Str, value: Int) {
   if @find(name) is some(at) { @entries[at].1 = value } else { @entries.push((name, value)) }
 }
 
+// An entry whose name ends with "/" is a folder's marker, and the whole folder goes with it.
 fn Device.remove(edit self, name: Str) {
-  if @find(name) is some(at) { _ = @entries.remove(at) }
+  @entries = @entries.filter(((held, _)) => {
+    not if name.ends_with("/") { @is_inside(held, name) } else { @takes_as_same(held, name) }
+  })
 }
 
 fn Device.list_folder(self, folder: Str) -> (List<Entry>, List<Text>) {
@@ -97,6 +100,20 @@ test "a device that ignores case keeps a file that is wanted under another spell
   caller.walk()
   caller.work()
   expect caller.device.entries == [("readme", 2)] and caller.map.is_done()
+}
+
+test "a marker that is listed is a key like any other" {
+  var files = Files.new()
+  files.want("d/a", 1)
+  report_folder(edit files, "d/", Map.of_pairs([("d/a", 1), ("d/", 0)]), [])
+  expect files.next(10) == ["d/"] and files.status("d/") == :surplus
+}
+
+test "the marker of a folder that is in use isn't offered for removal" {
+  var caller = Caller.new(Device { entries: [("d/", 0), ("d/a", 1)] }, [("d/a", 1)])
+  caller.walk()
+  expect caller.map.next(10).is_empty()
+  expect caller.map.keys(:settled) == ["d/a"] and caller.map.is_done()
 }
 
 // Some of these differ only in case, and "." and "_" sort before "/" and between the two cases.

@@ -124,26 +124,32 @@ type File { top: Word?, subfolder: Word?, name: Word, value: Int }
 
 type Tree = List<File> where it.size <= 30
 
-fn File.path(self) -> Text {
-  folders = [@top, @subfolder].filter_map(word => word.map(at => "{words[at]}/"))
-  folders.join("") + words[@name]
+fn File.folder(self) -> Text {
+  [@top, @subfolder].filter_map(word => word.map(at => "{words[at]}/")).join("")
 }
 
 fn Device.holding(take self, files: [File]) -> Device {
-  for file in files { @write(file.path(), file.value) }
+  for file in files { @write(file.folder() + words[file.name], file.value) }
   self
 }
 
 test "whatever a device holds, it loses no wanted file and ends as wanted" (
   held: Tree,
+  marked: Tree,
   wanted: Tree,
 ) {
   empty = Device { ignores_case: each(false, true) }
   goal = empty.holding(wanted)
-  var caller = Caller.new(empty.holding(held), goal.entries)
+  var device = empty.holding(held)
+  for file in marked {
+    if file.folder() != "" { device.write(file.folder(), 0) }
+  }
+
+  var caller = Caller.new(device, goal.entries)
   caller.walk()
   caller.work()
-  expect caller.map.is_done() and caller.device.entries.size == goal.entries.size
+  expect caller.map.is_done()
+  expect caller.device.entries.count(((name, _)) => not name.ends_with("/")) == goal.entries.size
   for (name, value) in goal.entries {
     expect caller.device.find(name) is some(at) and caller.device.entries[at].1 == value
   }

@@ -190,12 +190,13 @@ These two are functions that you import, and not methods, since they're only for
 
 - **Write each name in full.** The folder is "" for the top, or ends with "/". A file is the folder and then any text without a "/". A subfolder is written as a file is, and then a "/". Subfolders may come in any order, and be repeated.
 - **A folder's listing covers every key that starts with the folder, except those in the subfolders that it names.** What it covers and leaves out is absent, even if you only want it later. That includes everything in a subfolder that it doesn't name. So if the device answers in pieces, gather them first, and if it fails to answer, report nothing.
-- **Naming a subfolder says nothing about its keys,** which stay as they were until you report it. Nor does it make the subfolder a key. If a store has an object called "d/", list that as a file of "d/".
+- **Naming a subfolder says nothing about its keys,** which stay as they were until you report it. Nor does it make the subfolder a key.
+- **Leave out a store's marker for a folder,** such as an object called "d/". You can list it as a file of "d/", but then it's a key like any other, and `next` offers its removal even if the folder has wanted files. On some stores that deletes them all. See [Markers](#markers).
 
 A folder's listing takes time for its own files and subfolders, and for the keys that it changes. It never visits the subfolders that it names, nor again the keys that a listing has found missing. So a small folder is quick however large the map is, apart from the one report that finds a large subfolder gone. While looks are open, it can also take time for the news where it covers. A folder of two files took 2 to 15 µs above 600,000 keys, and one with a million files and a million subfolders in no order took 13 s.
 
 ## Devices with rules of their own
-The map knows nothing of how a device spells its names. This example is safe on a store that ignores the case of ASCII letters.
+The map knows nothing of how a device spells its names, or marks its folders. This example is safe on a store that ignores the case of ASCII letters, and keeps a marker for each folder.
 
 ```stet
 import local/reconcile { KeyRange, WantedMap }
@@ -210,7 +211,10 @@ fn main() {
 
   look = store.open_look(KeyRange {})
   var found = Map<Text, Int>()
-  for (name, version) in list_store() { found[key_of(name)] = version }
+  for (name, version) in list_store() {
+    if not name.ends_with("/") { found[key_of(name)] = version }  // Leave out the markers.
+  }
+
   store.report_page(look, look.range, found)
   store.close_look(look)
 
@@ -219,7 +223,7 @@ fn main() {
 }
 
 // Stands in for a call to the device.
-fn list_store() -> List<(Text, Int)> { [("readme", 1), ("Docs/guide", 1)] }
+fn list_store() -> List<(Text, Int)> { [("readme", 1), ("Docs/", 0), ("Docs/guide", 1)] }
 ```
 It prints:
 ```
@@ -234,6 +238,12 @@ Keys are compared exactly, and texts byte for byte. So "README" and "readme" are
 - **That function has to follow the device's own rule.** Two names get the same key just if the device takes them for the same file, and the key is a name of that file too. `lower_ascii` isn't enough for a device that also ignores the case of "É", or a dot at the end. If you don't know the rule, don't carry out removals.
 - **Two wanted names with the same key are one file.** The later `want` wins, and unwanting either unwants both.
 - **If you care how a new file is spelled,** keep each key's spelling in a table of your own, and look it up when you write.
+
+### Markers
+Some stores keep an object called "d/" to mark the folder "d/". If you report one, it's a key like any other, so it's surplus unless you want it. **Where deleting that name deletes the folder, its removal takes your wanted files with it,** and the map still has them as settled.
+
+- **Keep markers out of the map.** Leave every object whose name ends with "/" out of every report, listing and page, and never want one. Still name the folder among its parent's subfolders. If you've reported a marker already, `forget` it.
+- **The map then never makes or removes a folder.** One that has been emptied stays on the store, with its marker. If you want it gone, use only a call that refuses a folder with anything in it.
 
 ## What's proved
 - Each key that is wanted or present is in exactly one list, the one that a fresh comparison of its two sides gives, and the counts are exact.

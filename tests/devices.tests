@@ -58,7 +58,8 @@ fn Caller.key_of(self, name: Str) -> Text {
 }
 
 fn Caller.listing_of(self, entries: [Entry]) -> Map<Text, Int> {
-  Map.of(entries, ((name, value)) => (@key_of(name), value))
+  files = entries.filter(((name, _)) => not name.ends_with("/"))
+  Map.of(files, ((name, value)) => (@key_of(name), value))
 }
 
 fn Caller.walk(edit self) {

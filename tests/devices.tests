@@ -103,6 +103,13 @@ test "a device that ignores case keeps a file that is wanted under another spell
   expect caller.device.entries == [("readme", 2)] and caller.map.is_done()
 }
 
+test "a folder that is spelled in two ways is walked as one" {
+  device = Device { entries: [("A/a", 1), ("a/b", 1)], ignores_case: true }
+  var caller = Caller.new(device, [("a/a", 1), ("A/B", 1)])
+  caller.walk()
+  expect caller.map.keys(:settled) == ["a/a", "a/b"] and caller.map.is_done()
+}
+
 test "a marker that is listed is a key like any other" {
   var files = Files.new()
   files.want("d/a", 1)

@@ -1,7 +1,7 @@
 // Follows the README's advice on devices with rules of their own, and checks that no wanted file is
 // ever removed, and that the device ends as wanted. Keep `Caller` in step with that advice.
 
-import reconcile { WantedMap, report_folder }
+import reconcile { Bound, KeyRange, OutsideRange, WantedMap, report_folder }
 
 type Files = WantedMap<Text, Int>
 type Entry = (Text, Int)
@@ -45,6 +45,17 @@ fn Device.list_folder(self, folder: Str) -> (List<Entry>, List<Text>) {
   (files, subfolders)
 }
 
+// Lists everything, in the order of its entries. The first piece has one, the next two, and so on.
+fn Device.list_in_pieces(self) -> List<List<Entry>> {
+  var pieces = List<List<Entry>>(), rest = copy @entries
+  while not rest.is_empty() {
+    later = rest.split_off(min(pieces.size + 1, rest.size))
+    pieces.push(replace(edit rest, later))
+  }
+
+  pieces
+}
+
 type Caller { device: Device, wishes: List<Entry>, map: Files = Files.new() }
 
 fn Caller.new(device: Device, wishes: List<Entry>) -> Caller {
@@ -70,6 +81,25 @@ fn Caller.walk(edit self) {
     report_folder(edit @map, folder, @listing_of(files), subfolders)
     waiting.append(subfolders)
   }
+}
+
+fn Caller.list_all(edit self) {
+  look = @map.open_look(KeyRange {})
+  var low: Bound<Text> = :unbounded
+  for piece in @device.list_in_pieces() {
+    last = @key_of(piece[piece.size - 1].0)
+    @map.report_page(look, KeyRange { low, high: :included(last) }, @listing_of(piece))
+    @expect_nothing_wrongly_missing()
+    low = :excluded(last)
+  }
+
+  @map.report_page(look, KeyRange { low }, Map())
+  @expect_nothing_wrongly_missing()
+  @map.close_look(look)
+}
+
+fn Caller.expect_nothing_wrongly_missing(self) {
+  expect @map.keys(:missing).all(key => @device.find(key) is none)
 }
 
 // This is the loop of the README's first example.
@@ -122,6 +152,40 @@ test "the marker of a folder that is in use isn't offered for removal" {
   caller.walk()
   expect caller.map.next(10).is_empty()
   expect caller.map.keys(:settled) == ["d/a"] and caller.map.is_done()
+}
+
+test "texts are in the order of their bytes, whatever order a device lists them in" {
+  ascending: List<Text> = [
+    "",
+    "B",
+    "a",
+    "a10",
+    "a9",
+    "d.txt",
+    "d/a",
+    "d0",
+    "z",
+    "é",
+    "\u{ffff}",
+    "\u{10000}",
+  ]
+  var files = Files.new()
+  for key in ascending.reversed() { files.want(key, 1) }
+  expect files.keys(:unknown) == ascending
+
+  look = files.open_look(KeyRange {})
+  files.report_page(look, KeyRange { high: :included("a") }, Map.of_pairs([("a", 1)]))
+  expect files.keys(:missing) == ["", "B"]
+  next = KeyRange<Text> { low: :excluded("a") }
+  expect files.report_page(look, next, Map.of_pairs([("B", 1)])) fails OutsideRange {}
+}
+
+test "a listing whose pieces come in another order makes no present key missing" {
+  entries: List<Entry> = [("a", 1), ("B", 1), ("c", 1)]
+  var caller = Caller.new(Device { entries }, entries)
+  expect caller.device.list_in_pieces() == [[("a", 1)], [("B", 1), ("c", 1)]]
+  caller.list_all()
+  expect caller.map.keys(:settled) == ["B", "a", "c"] and caller.map.is_done()
 }
 
 // Some of these differ only in case, and "." and "_" sort before "/" and between the two cases.

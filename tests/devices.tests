@@ -6,7 +6,7 @@ import reconcile { Bound, KeyRange, OutsideRange, WantedMap, report_folder }
 type Files = WantedMap<Text, Int>
 type Entry = (Text, Int)
 
-type Device { entries: List<Entry> = [], ignores_case: Bool = false }
+type Device { entries: List<Entry> = [], ignores_case: Bool = false, sorts_by_bytes: Bool = false }
 
 fn Device.takes_as_same(self, a: Str, b: Str) -> Bool {
   a == b or (@ignores_case and a.equals_no_case_ascii(b))
@@ -45,9 +45,10 @@ fn Device.list_folder(self, folder: Str) -> (List<Entry>, List<Text>) {
   (files, subfolders)
 }
 
-// Lists everything, in the order of its entries. The first piece has one, the next two, and so on.
+// Lists everything, oldest first unless it sorts. The first piece has one, the next two, and so on.
 fn Device.list_in_pieces(self) -> List<List<Entry>> {
   var pieces = List<List<Entry>>(), rest = copy @entries
+  if @sorts_by_bytes { rest.sort() }
   while not rest.is_empty() {
     later = rest.split_off(min(pieces.size + 1, rest.size))
     pieces.push(replace(edit rest, later))
@@ -79,6 +80,7 @@ fn Caller.walk(edit self) {
     (files, names) = @device.list_folder(folder)
     subfolders = names.map(name => @key_of(name))
     report_folder(edit @map, folder, @listing_of(files), subfolders)
+    @expect_nothing_wrongly_missing()
     waiting.append(subfolders)
   }
 }
@@ -210,7 +212,7 @@ test "whatever a device holds, it loses no wanted file and ends as wanted" (
   marked: Tree,
   wanted: Tree,
 ) {
-  empty = Device { ignores_case: each(false, true) }
+  empty = Device { ignores_case: each(false, true), sorts_by_bytes: each(false, true) }
   goal = empty.holding(wanted)
   var device = empty.holding(held)
   for file in marked {
@@ -218,7 +220,7 @@ test "whatever a device holds, it loses no wanted file and ends as wanted" (
   }
 
   var caller = Caller.new(device, goal.entries)
-  caller.walk()
+  if each(false, true) { caller.list_all() } else { caller.walk() }
   caller.work()
   expect caller.map.is_done()
   expect caller.device.entries.count(((name, _)) => not name.ends_with("/")) == goal.entries.size

@@ -31,7 +31,7 @@ None. The owner has decided these:
 19. Reporting every folder of an unchanging tree, from the top down, ends with the map observing just what one complete listing would give.
 20. Reporting a small folder is quick, however large the map, apart from the keys that it has to change and the open looks' news of the keys that it covers.
 21. A program with no claims of its own can be released whatever its types of key and value, since it has none of the package's to prove. So a function with a `proved require` is never `pub`, which would make every caller's release prove it again.
-22. A caller who follows README.md's advice on devices with rules of their own never removes a wanted file, and ends with the device as wanted. The map itself knows none of those rules, and compares keys exactly.
+22. A caller who follows README.md's advice on devices with rules of their own never removes a wanted file, and ends with the device as wanted. The map itself knows none of those rules, so it compares keys exactly, takes a listed marker as a key like any other, and goes by its own order for ranges.
 
 # Other rules
 - Work stays in progress until it's finished or released, even if its key settles or leaves the map meanwhile.

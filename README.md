@@ -73,7 +73,7 @@ Every status but `:settled` is *outstanding*. A key can be any type that has `<`
 
 A map with Text keys also has [two calls for folders](#folders).
 
-A range is `KeyRange {}` for all keys, `with_prefix("a/")`, or one with ends of your own, such as `KeyRange { low: :excluded(previous), high: :included(last) }` for a page of a long listing.
+A range is `KeyRange {}` for all keys, `with_prefix("a/")`, or one with ends of your own, such as `KeyRange { low: :excluded(previous), high: :included(last) }` for a page of a long listing. Ranges go by the map's order, so **split a listing at its pages' last keys only if it comes in that order.** Otherwise keys that are there become missing. See [Order](#order).
 
 - **A plain report counts when it arrives.** The map has no clock. So if anything else can happen while you ask the device, open a [look](#looks) first, and report the answer as its page.
 - **If you only looked at a key,** report what you saw and `release` the work, since `finish` says that you wrote it.
@@ -88,7 +88,7 @@ A range is `KeyRange {}` for all keys, `with_prefix("a/")`, or one with ends of 
 Each `Work` holds a copy of its map's name, and keys that aren't being worked on hold none. Counts take constant time. A call on one key is a few searches of sorted maps. `keys` and `next` take time only for the keys that they return, and a listing for its own and for what the map holds in its range. With a million paths as keys, an edit took 1 to 8 µs, the most when keys came in no order, and a listing about 1 µs a key.
 
 ## Looks
-Workers can keep writing while a device is listed. Open a look before you ask the device, report what comes back in as many pages as you like, and close the look however it ends.
+Workers can keep writing while a device is listed. Open a look before you ask the device, report what comes back in one page or [several](#order), and close the look however it ends.
 
 ```stet
 import local/reconcile { WantedMap, with_prefix }
@@ -196,7 +196,7 @@ These two are functions that you import, and not methods, since they're only for
 A folder's listing takes time for its own files and subfolders, and for the keys that it changes. It never visits the subfolders that it names, nor again the keys that a listing has found missing. So a small folder is quick however large the map is, apart from the one report that finds a large subfolder gone. While looks are open, it can also take time for the news where it covers. A folder of two files took 2 to 15 µs above 600,000 keys, and one with a million files and a million subfolders in no order took 13 s.
 
 ## Devices with rules of their own
-The map knows nothing of how a device spells its names, or marks its folders. This example is safe on a store that ignores the case of ASCII letters, and keeps a marker for each folder.
+The map knows nothing of how a device spells its names, marks its folders or orders its listings. This example is safe on a store that ignores the case of ASCII letters, keeps a marker for each folder, and answers in pieces in any order.
 
 ```stet
 import local/reconcile { KeyRange, WantedMap }
@@ -209,10 +209,13 @@ fn main() {
   store.want(key_of("README"), 2)
   store.want(key_of("docs/Guide"), 1)
 
+  // Gather all the pieces, and report them as one page.
   look = store.open_look(KeyRange {})
   var found = Map<Text, Int>()
-  for (name, version) in list_store() {
-    if not name.ends_with("/") { found[key_of(name)] = version }  // Leave out the markers.
+  for piece in list_store() {
+    for (name, version) in piece {
+      if not name.ends_with("/") { found[key_of(name)] = version }  // Leave out the markers.
+    }
   }
 
   store.report_page(look, look.range, found)
@@ -222,8 +225,8 @@ fn main() {
   Console.print("next: {store.next(10).join(", ")}")
 }
 
-// Stands in for a call to the device.
-fn list_store() -> List<(Text, Int)> { [("readme", 1), ("Docs/", 0), ("Docs/guide", 1)] }
+// Stands in for the calls to the device.
+fn list_store() -> List<List<(Text, Int)>> { [[("readme", 1)], [("Docs/", 0), ("Docs/guide", 1)]] }
 ```
 It prints:
 ```
@@ -244,6 +247,15 @@ Some stores keep an object called "d/" to mark the folder "d/". If you report on
 
 - **Keep markers out of the map.** Leave every object whose name ends with "/" out of every report, listing and page, and never want one. Still name the folder among its parent's subfolders. If you've reported a marker already, `forget` it.
 - **The map then never makes or removes a folder.** One that has been emptied stays on the store, with its marker. If you want it gone, use only a call that refuses a folder with anything in it.
+
+### Order
+Lists and ranges go by the keys' `<`. Texts are in the order of their UTF-8 bytes, which is that of their code points, and a text comes before any longer one that starts with it. So "B" comes before "a", "a10" before "a9", "z" before "é", and "d.txt" before "d/a". A device that ignores case, follows a language or sorts by UTF-16, by folder or by age has another order.
+
+A page says that every other key in its range is absent, and the map can't tell that more were to come. Say that a device lists "a", and then "B" and "c". **A first page that ends at "a" makes "B" missing,** and the next is refused with `OutsideRange`, which doesn't undo that.
+
+- **Split a listing at its pages' last keys only if you know that its keys come in the map's order.** That means the keys, and not the names that you made them from. Start the first page where the listing starts, and end the last where it ends.
+- **Otherwise gather all the pieces, and report them once,** as above. Open the look before you ask for the first piece. If any piece fails, report nothing, and close the look.
+- **Or list a folder or a prefix at a time,** and gather only its pieces. The order within one report makes no difference. Don't ask such a device for the names between two ends, since that isn't the map's range.
 
 ## What's proved
 - Each key that is wanted or present is in exactly one list, the one that a fresh comparison of its two sides gives, and the counts are exact.
@@ -284,7 +296,7 @@ They're the claims in reconcile.stet and the laws in proved.stet.
 - That no count, no opening of a look, and no call on a few keys or a small range scans the map, with looks open or not (test/no_scans.stet). Also that a million keys or looks go through in time (test/million_keys.stet, test/million_looks.stet). The times above, and the memory that names and news take, were measured by hand.
 - That an edit can't panic anywhere else. test/no_panics.sh checks the compiler's list of the places that can.
 - That the advice on timeouts, late workers, forgotten keys and maps that are made anew leaves a device as wanted (tests/recovery.tests). It's followed with looks that take time, and with plain reports that are made at once.
-- That the advice on devices with rules of their own loses no wanted file, and leaves the device as wanted (tests/devices.tests). The only rule of spelling that's tried is to ignore the case of ASCII letters.
+- That the advice on devices with rules of their own loses no wanted file, makes no present key missing, and leaves the device as wanted (tests/devices.tests). The only rule of spelling that's tried is to ignore the case of ASCII letters.
 - That other types of key and value work, and that a program which uses them can be released (test/releases.sh), even with claims of its own (slow/releases_with_claims.sh, which the gate doesn't run).
 - That the examples above print what they say, and that a user can't edit a `Work` or a `Look` (test/as_a_user.sh).
 

@@ -86,16 +86,21 @@ fn Caller.walk(edit self) {
 }
 
 fn Caller.list_all(edit self) {
+  is_in_map_order = @device.sorts_by_bytes and not @device.ignores_case
   look = @map.open_look(KeyRange {})
-  var low: Bound<Text> = :unbounded
+  var low: Bound<Text> = :unbounded, gathered = List<Entry>()
   for piece in @device.list_in_pieces() {
-    last = @key_of(piece[piece.size - 1].0)
-    @map.report_page(look, KeyRange { low, high: :included(last) }, @listing_of(piece))
-    @expect_nothing_wrongly_missing()
-    low = :excluded(last)
+    if is_in_map_order {
+      last = @key_of(piece[piece.size - 1].0)
+      @map.report_page(look, KeyRange { low, high: :included(last) }, @listing_of(piece))
+      @expect_nothing_wrongly_missing()
+      low = :excluded(last)
+    } else {
+      gathered.extend(piece)
+    }
   }
 
-  @map.report_page(look, KeyRange { low }, Map())
+  @map.report_page(look, KeyRange { low }, @listing_of(gathered))
   @expect_nothing_wrongly_missing()
   @map.close_look(look)
 }

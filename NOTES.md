@@ -29,7 +29,7 @@ None. The owner has decided these:
 17. News is freed once the looks that were open when it came are closed.
 18. A folder's listing covers the keys that start with the folder, except those that start with a subfolder that it names. It sets no other key, and is news of no other. As a page, it covers only those in its look's range.
 19. Reporting every folder of an unchanging tree, from the top down, ends with the map observing just what one complete listing would give.
-20. Reporting a small folder is quick, however large the map, apart from the keys that it has to change and the open looks' news of the keys that it covers.
+20. Reporting a small folder is quick, however large the map, apart from the keys that it has to change and each piece of the open looks' news where it covers. News of a whole range is one piece, however many keys it holds.
 21. A program with no claims of its own can be released whatever its types of key and value, since it has none of the package's to prove. So a function with a `proved require` is never `pub`, which would make every caller's release prove it again.
 22. A caller who follows README.md's advice on devices with rules of their own never removes a wanted file, and ends with the device as wanted. The map itself knows none of those rules, so it compares keys exactly, takes a listed marker as a key like any other, and goes by its own order for ranges.
 

@@ -137,7 +137,7 @@ Wanting, unwanting, starting, releasing and refused calls are no news. Where one
 - **With none open,** no news is kept, and the other calls take no more time.
 - **Many open looks cost hardly more than one,** since they share the news. The map holds just a range and a number for each, and opening one takes a search of those. Each `Look` that you hold has a copy of the map's name.
 - **While any is open,** each report, `finish` or `forget` takes a few more searches, whether or not a look covers it. The map keeps two copies of each key that has news, and three of each end of such a range, however often the news is repeated.
-- **A page** takes time for its own keys, and for the keys and news that the map holds where it covers.
+- **A page** takes time for its own keys, and for the keys and news that the map holds where it covers. Newer news of a whole range counts as one piece, however many keys it holds.
 - **News is freed** once the looks that were open when it came are closed, and closing a look takes time for what it frees. So memory doesn't grow when looks forever overlap. But a look that is never closed keeps all later news, so find a lost one in `all_looks()`, and close it.
 
 With a million paths in no order, starting and finishing each took 9 µs with no look open, and 13 µs with either one or 10,000. Their news took about 200 MB, a page about 1 µs a key, and freeing it all under a second.
@@ -193,7 +193,7 @@ These two are functions that you import, and not methods, since they're only for
 - **Naming a subfolder says nothing about its keys,** which stay as they were until you report it. Nor does it make the subfolder a key.
 - **Leave out a store's marker for a folder,** such as an object called "d/". You can list it as a file of "d/", but then it's a key like any other, and `next` offers its removal even if the folder has wanted files. On some stores that deletes them all. See [Markers](#markers).
 
-A folder's listing takes time for its own files and subfolders, and for the keys that it changes. It never visits the subfolders that it names, nor again the keys that a listing has found missing. So a small folder is quick however large the map is, apart from the one report that finds a large subfolder gone. While looks are open, it can also take time for the news where it covers. A folder of two files took 2 to 15 µs above 600,000 keys, and one with a million files and a million subfolders in no order took 13 s.
+A folder's listing takes time for its own files and subfolders, and for the keys that it changes. It never visits the subfolders that it names, nor again the keys that a listing has found missing. So a small folder is quick however large the map is, apart from the one report that finds a large subfolder gone. While looks are open, it can also take time for each piece of news where it covers, and news of a whole range is one piece. A folder of two files took 2 to 15 µs above 600,000 keys, and one with a million files and a million subfolders in no order took 13 s.
 
 ## Devices with rules of their own
 The map knows nothing of how a device spells its names, marks its folders or orders its listings. This example is safe on a store that ignores the case of ASCII letters, keeps a marker for each folder, and answers in pieces in any order.
@@ -292,6 +292,7 @@ They're the claims in reconcile.stet and the laws in proved.stet.
 - That listed ranges are merged, and that forgotten ones are freed. Also that a folder's listing drops the absences and forgotten keys that it covers.
 - That a walk in a look's pages observes what one complete page would.
 - That a small folder's report doesn't scan a large subfolder, whether it's named or long gone (test/small_folders.stet), and that a million folders go through in time (test/million_folders.stet).
+- That a page doesn't scan the keys under newer news of a whole range (test/pages_over_news.stet, test/million_in_news.stet).
 - That news is freed while other looks stay open.
 - That no count, no opening of a look, and no call on a few keys or a small range scans the map, with looks open or not (test/no_scans.stet). Also that a million keys or looks go through in time (test/million_keys.stet, test/million_looks.stet). The times above, and the memory that names and news take, were measured by hand.
 - That an edit can't panic anywhere else. test/no_panics.sh checks the compiler's list of the places that can.

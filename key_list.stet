@@ -1,7 +1,11 @@
 // A set of keys that is read in order, a page at a time.
 
-import sorted { SortedMap }
-import ./key_range { KeyRange }
+import sorted { SortedMap, index_of }
+import ./key_range { Bound, KeyRange, entries_in, is_in_stretch }
+
+// A skip costs as much as testing a few keys. Trying one only this often keeps it from slowing down
+// a search whose stretches are all short.
+const misses_per_skip = 64
 
 pub type KeyList<K: Key + Ordered + Copy + Owned> { keys: SortedMap<K, ()> }
   claim @keys.is_valid()
@@ -32,14 +36,51 @@ pub fn KeyList.remove(edit self, key: K) {
   _ = @keys.remove(key)
 }
 
-// Returns the keys that are in a range, and pass a test.
-pub fn KeyList.keys_in(self, range: KeyRange<K>, matches: fn(K) -> Bool) -> List<K> {
+// Returns the keys that are in a range, and pass a test. Given a key, `skip_to` returns the end of
+// a stretch after it in which none passes. At most `misses_per_skip` of those keys are visited.
+internal fn KeyList.keys_in(
+  self,
+  range: KeyRange<K>,
+  matches: fn(K) -> Bool,
+  skip_to: fn(K) -> Bound<K>,
+) -> List<K> {
+  proved require every from: K, key: K {
+    if is_in_stretch(key, from, skip_to(from)) { not matches(key) }
+  }
+
   claim every key in result { range.has(key) and matches(key) }
   claim every key: K {
     if range.has(key) and @has(key) and matches(key) { result.has(key) }
   }
 
-  key_range.keys_in(@keys, range, matches)
+  var rest = entries_in(@keys, range), keys = List<K>(), misses = 0
+  while rest.next() is some(entry) {
+    decreases rest.entries().size
+    invariant rest.is_valid() and not rest.is_reversed()
+    invariant every later in rest.entries() { range.has(later.key) }
+    invariant every key in keys { range.has(key) and matches(key) }
+    invariant every key: K {
+      if range.has(key) and @has(key) and matches(key) {
+        keys.has(key) or index_of(rest.entries(), key) >= 0
+      }
+    }
+
+    if matches(entry.key) {
+      keys.push(entry.key)
+      continue
+    }
+
+    misses = (misses + 1) % misses_per_skip
+    if misses == 0 {
+      match skip_to(entry.key) {
+        :unbounded => break
+        :included(end) => rest = rest.greater_than(end)
+        :excluded(end) => rest = rest.at_least(end)
+      }
+    }
+  }
+
+  keys
 }
 
 // Returns the least keys that are greater than `after`, up to the limit, in ascending order.

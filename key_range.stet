@@ -100,7 +100,7 @@ internal fn keys_in<K: Key + Ordered + Copy + Owned, V>(
   keys
 }
 
-fn entries_in<K: Key + Ordered + Copy + Owned, V>(
+internal fn entries_in<K: Key + Ordered + Copy + Owned, V>(
   map: SortedMap<K, V>,
   range: KeyRange<K>,
 ) -> Iter<K, V> {
@@ -131,4 +131,13 @@ fn next_char(char: Char) -> Char? {
 
 pub spec fn is_in_any<K: Key + Ordered + Copy + Owned>(ranges: [KeyRange<K>], key: K) -> Bool {
   any range in ranges { range.has(key) }
+}
+
+// Whether a key comes after another, and isn't past an end.
+pub spec fn is_in_stretch<K: Key + Ordered + Copy + Owned>(key: K, from: K, end: Bound<K>) -> Bool {
+  from < key and match end {
+    :unbounded => true
+    :included(high) => key <= high
+    :excluded(high) => key < high
+  }
 }

@@ -1,7 +1,7 @@
 // The looks that are open, and the news that has come since the oldest of them was opened.
 
 import sorted { SortedMap }
-import ./key_range { KeyRange, is_in_any }
+import ./key_range { Bound, KeyRange, is_in_any, is_in_stretch }
 import ./news { News }
 
 // Ids count up, so a look that was opened later has a greater one.
@@ -86,6 +86,15 @@ pub fn Looks.parts_not_covered_after(self, id: Int, range: KeyRange<K>) -> List<
   }
 
   if @news is some(news) { news.parts_not_covered_after(range, id) } else { [range] }
+}
+
+// Returns the end of a look's newer news of a whole range around a key, or the key if there's none.
+pub fn Looks.end_of_newer_news(self, id: Int, from: K) -> Bound<K> {
+  claim every key: K {
+    if is_in_stretch(key, from, result) { @stamp(key) > id }
+  }
+
+  if @news is some(news) { news.end_of_cover_after(from, id) } else { :included(from) }
 }
 
 // Notes news of a key, which is newer than every open look.

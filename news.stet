@@ -4,7 +4,7 @@
 // news is newer than a look just if its stamp is greater than the look's id. No id is less than 0,
 // which therefore stands for no news.
 
-import ./key_range { KeyRange, is_in_any }
+import ./key_range { Bound, KeyRange, is_in_any, is_in_stretch }
 import ./range_map { Cut, RangeMap, cut_above, cut_below }
 import ./stamps { Stamps }
 
@@ -41,6 +41,15 @@ pub fn News.parts_not_covered_after(self, range: KeyRange<K>, stamp: Int) -> Lis
   }
 
   @of_ranges.parts_at_most(range, stamp)
+}
+
+// Returns the end of the range with a greater stamp that a key is in, or the key if it's in none.
+pub fn News.end_of_cover_after(self, from: K, stamp: Int) -> Bound<K> {
+  claim every key: K {
+    if is_in_stretch(key, from, result) { @is_covered_after(key, stamp) }
+  }
+
+  if @of_ranges.get(from) > stamp { @of_ranges.next_cut(from) } else { :included(from) }
 }
 
 internal fn News.note_key(edit self, key: K, stamp: Int) {

@@ -3,7 +3,7 @@
 part proofs/cuts
 
 import sorted { Entry, SortedMap }
-import ./key_range { Bound, KeyRange, is_in_any }
+import ./key_range { Bound, KeyRange, is_in_any, is_in_stretch }
 
 // A place between keys: just before a key if the flag is false, and just after it if it's true.
 // With these, every range runs from one cut up to another, whichever ends it includes.
@@ -27,6 +27,22 @@ pub fn RangeMap.get(self, key: K) -> T {
   claim result == @value_of(key)
 
   @value_at((key, false))
+}
+
+// Returns the first cut after a key, as the end of a stretch that has that key's value.
+pub fn RangeMap.next_cut(self, from: K) -> Bound<K> {
+  claim every key: K {
+    if is_in_stretch(key, from, result) { @value_of(key) == @value_of(from) }
+  } by {
+    if is_in_stretch(key, from, result) {
+      @is_level_between((from, false), cut_above(result), (key, false))
+    }
+  }
+
+  var later = @cuts.iter().greater_than((from, false))
+  proof later.is_ascending_when_valid()
+  (end, is_after) = later.next()?.key else return :unbounded
+  if is_after { :included(end) } else { :excluded(end) }
 }
 
 // Gives every key in a range this value.

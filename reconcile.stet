@@ -719,19 +719,32 @@ fn WantedMap.set_unlisted(edit self, look_id: Int, range: KeyRange<K>, listing: 
     }
   }
 
-  named = @looks.keys_named_after(look_id, range)
-  forgotten = named.filter(key => @observed(key) is :unknown)
+  // It can change nothing under newer news of a whole range, so it doesn't visit the keys there.
   parts = @looks.parts_not_covered_after(look_id, range)
   for at, part in parts {
-    invariant @wants_the_same_as(was)
+    invariant @wants_the_same_as(was) and @has_the_same_work_as(was)
     invariant every key: K {
-      @sides.is_covered(key) == (was.sides.is_covered(key) or key_range.is_in_any(parts[..at], key))
+      @has_judged(was, look_id, listing, key, key_range.is_in_any(parts[..at], key))
     }
 
-    invariant @sides.has_the_same_rows_as(was.sides)
-
-    @sides.set_covered(part, true)
+    @set_unlisted_part(look_id, part, listing)
   }
+}
+
+// Does that for a range whose only newer news is of single keys.
+fn WantedMap.set_unlisted_part(edit self, look_id: Int, range: KeyRange<K>, listing: Map<K, V>) {
+  proved require @looks.is_open(look_id)
+  proved require every key: K {
+    if range.has(key) { @looks.stamp(key) <= look_id or @looks.was_named_last(key) }
+  }
+
+  spec was = old self
+  claim @wants_the_same_as(was) and @has_the_same_work_as(was)
+  claim every key: K { @has_judged(was, look_id, listing, key, range.has(key)) }
+
+  named = @looks.keys_named_after(look_id, range)
+  forgotten = named.filter(key => @observed(key) is :unknown)
+  @sides.set_covered(range, true)
 
   // Now that the keys around them are absent, a key that was forgotten since needs a row to say so,
   // and one that is known to be absent no longer does.
@@ -765,15 +778,27 @@ fn WantedMap.update_unlisted(edit self, look_id: Int, range: KeyRange<K>, listin
     @set_unlisted(look_id, part, listing)
   }
 
-  gone = @keys_that_may_exist(range, key => {
-    not listing.has(key) and not @looks.has_newer_news(look_id, key)
-  })
+  gone = @keys_that_may_exist(
+    range,
+    key => not listing.has(key) and not @looks.has_newer_news(look_id, key),
+    key => @looks.end_of_newer_news(look_id, key),
+  )
 
   @set_each_observed(gone, :absent)
 }
 
 // Returns the keys in a range that have a row, aren't known to be absent, and pass a test.
-fn WantedMap.keys_that_may_exist(self, range: KeyRange<K>, matches: fn(K) -> Bool) -> List<K> {
+// `skip_to` is as for `KeyList.keys_in`.
+fn WantedMap.keys_that_may_exist(
+  self,
+  range: KeyRange<K>,
+  matches: fn(K) -> Bool,
+  skip_to: fn(K) -> Bound<K>,
+) -> List<K> {
+  proved require every from: K, key: K {
+    if key_range.is_in_stretch(key, from, skip_to(from)) { not matches(key) }
+  }
+
   claim every key in result { range.has(key) and matches(key) }
   claim every key: K {
     if range.has(key) and @has_row(key) and @observed(key) is not :absent and matches(key) {
@@ -781,11 +806,11 @@ fn WantedMap.keys_that_may_exist(self, range: KeyRange<K>, matches: fn(K) -> Boo
     }
   }
 
-  @lists.list(:unknown).keys_in(range, matches)
-    + @lists.list(:surplus).keys_in(range, matches)
-    + @lists.list(:different).keys_in(range, matches)
-    + @lists.list(:settled).keys_in(range, matches)
-    + @sides.forgotten.keys_in(range, matches)
+  @lists.list(:unknown).keys_in(range, matches, skip_to)
+    + @lists.list(:surplus).keys_in(range, matches, skip_to)
+    + @lists.list(:different).keys_in(range, matches, skip_to)
+    + @lists.list(:settled).keys_in(range, matches, skip_to)
+    + @sides.forgotten.keys_in(range, matches, skip_to)
 }
 
 // Reports the keys that a look's page lists, unless they have newer news.

@@ -47,10 +47,6 @@ pub fn Sides.status(self, key: K) -> Status? {
 
 pub spec fn Sides.has_row(self, key: K) -> Bool { @rows.value_of(key) is not none }
 
-pub spec fn Sides.has_the_same_rows_as(self, was: Sides<K, V>) -> Bool {
-  identical(@rows, was.rows)
-}
-
 pub spec fn Sides.is_covered(self, key: K) -> Bool { @coverage.value_of(key) }
 
 // Whether a key has a row that says nothing more than having none would.

@@ -1,5 +1,6 @@
 import reconcile {
-  KeyRange, NotOneFolder, OutsideRange, WantedMap, report_folder, report_folder_page, with_prefix,
+  Bound, KeyRange, NotOneFolder, OutsideRange, WantedMap, report_folder, report_folder_page,
+  with_prefix,
 }
 
 type Files = WantedMap<Text, Int>
@@ -111,4 +112,35 @@ test "a folder's files can have any type of value" {
   report_folder(edit tags, "d/", Map.of_pairs([("d/a", ["draft"])]), [])
   report_folder_page(edit tags, tags.open_look(KeyRange {}), "", Map(), ["d/"])
   expect tags.keys(:settled) == ["d/a"]
+}
+
+// The model's keys are too few for a page to skip any.
+test "a page that skips the many keys under newer news still sets every key around them" {
+  keys = List.filled_by(400, number => "p/{number.zero_pad(3)}")
+  var files = Files.new()
+  report_folder(edit files, "p/", Map.of(keys, key => (key, 1)), [])
+  look = files.open_look(KeyRange {})
+  high: Bound<Text> = each(:included("p/199"), :excluded("p/199"), :unbounded)
+  newer: List<KeyRange<Text>> = [
+    KeyRange { low: :excluded(keys[each(0..70)]), high },
+    KeyRange { low: :included("p/201"), high: :included("p/350") },
+  ]
+  kept = keys.filter(key => newer.any(range => range.has(key)))
+  for range in newer {
+    files.report_listing(range, Map.of(keys.filter(key => range.has(key)), key => (key, 1)))
+  }
+
+  report_folder_page(edit files, look, "", Map(), [])
+  expect files.keys(:surplus) == kept
+}
+
+test "nor does it skip any because they have newer news one by one, or only older news" {
+  keys = List.filled_by(400, number => "p/{number.zero_pad(3)}")
+  var files = Files.new()
+  _ = files.open_look(KeyRange {})
+  report_folder(edit files, "p/", Map.of(keys, key => (key, 1)), [])
+  look = files.open_look(KeyRange {})
+  for key in keys[..200] { files.report(key, 1) }
+  report_folder_page(edit files, look, "", Map(), [])
+  expect files.keys(:surplus) == keys[..200]
 }

@@ -103,10 +103,11 @@ pub fn RangeMap.parts_at_most(self, range: KeyRange<K>, limit: T) -> List<KeyRan
   }
 
   start = cut_below(range.low)
-  cuts = @cuts_inside(start, cut_above(range.high))
+  entries = @cuts_inside(start, cut_above(range.high))
+  spec cuts = entries.map(entry => entry.key)
   var parts = List<KeyRange<K>>(), rest = copy range
   var value = if start is some(cut) { @value_at(cut) } else { @first }
-  for at, cut in cuts {
+  for at, entry in entries {
     invariant cut_below(rest.low) == if at == 0 { start } else { some(cuts[at - 1]) }
     invariant rest.high == range.high
     invariant every key: K { range.has(key) or not rest.has(key) }
@@ -115,11 +116,12 @@ pub fn RangeMap.parts_at_most(self, range: KeyRange<K>, limit: T) -> List<KeyRan
       is_in_any(parts, key) == (range.has(key) and not rest.has(key) and @value_of(key) <= limit)
     }
 
-    prove is_between(cut, cut_below(rest.low), cut_above(rest.high))
-    part = split_off(edit rest, cut)
+    prove is_between(entry.key, cut_below(rest.low), cut_above(rest.high))
+    part = split_off(edit rest, entry.key)
     proof @is_level_in(part, start, cut_above(range.high), cuts, at)
     if value <= limit { parts.push(part) }
-    value = @value_at(cut)
+    proof @state_is_of_nearest(entry.key, entry.key)
+    value = entry.value
   }
 
   proof @is_level_in(rest, start, cut_above(range.high), cuts, cuts.size)
@@ -127,22 +129,25 @@ pub fn RangeMap.parts_at_most(self, range: KeyRange<K>, limit: T) -> List<KeyRan
   parts
 }
 
-// Returns the cuts that lie strictly between two places, in ascending order.
-fn RangeMap.cuts_inside(self, start: Cut<K>?, end: Cut<K>?) -> List<Cut<K>> {
-  claim every cut in result { is_between(cut, start, end) and start != cut }
+// Returns the cuts that lie strictly between two places, in ascending order, with their values.
+fn RangeMap.cuts_inside(self, start: Cut<K>?, end: Cut<K>?) -> List<Entry<Cut<K>, T>> {
+  claim every entry in result { is_between(entry.key, start, end) and start != entry.key }
+  claim every entry in result { @cuts.value_of(entry.key) == entry.value }
   claim every cut: Cut<K> {
-    if is_between(cut, start, end) and start != cut and @has_cut(cut) { result.has(cut) }
+    if is_between(cut, start, end) and start != cut and @has_cut(cut) {
+      any entry in result { entry.key == cut }
+    }
   }
 
   claim every j in 0..result.size {
-    every i in 0..j { result[i] < result[j] }
+    every i in 0..j { result[i].key < result[j].key }
   }
 
   var entries = @cuts.iter()
   if start is some(low) { entries = entries.greater_than(low) }
   if end is some(high) { entries = entries.less_than(high) }
   proof entries.is_ascending_when_valid()
-  entries.map((cut, _) => cut)
+  entries.map((key, value) => Entry { key, value })
 }
 
 fn RangeMap.value_at(self, cut: Cut<K>) -> T {

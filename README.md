@@ -280,7 +280,7 @@ A page says that every other key in its range is absent, and the map can't tell 
 They're the claims in reconcile.stet and the laws in proved.stet.
 
 ### Where the proofs stop
-- They're checked for Text keys and Int values. The claims of the edits in reconcile.stet, but not the laws, are also checked for `Int` and `List<Text>` keys. A value that isn't equal to itself, such as a NaN, never settles, so a map that wants one is never done.
+- They're checked for Text keys and Int values. The claims of the edits in reconcile.stet, but not the laws, are also checked for `Int` and `List<Text>` keys, with Int values. A value that isn't equal to itself, such as a NaN, never settles, so a map that wants one is never done.
 - They're about what you report. They can't show that a report is true or recent, or that you opened a look before you asked the device.
 - They can't show that you reported every folder. `is_done()` can be true while a subfolder that you named is still to be reported, so finish the walk before you trust it.
 - A map's own work or look means one with its name. They can't show that you gave your maps different names.

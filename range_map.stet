@@ -109,14 +109,12 @@ pub fn RangeMap.parts_at_most(self, range: KeyRange<K>, limit: T) -> List<KeyRan
   var value = if start is some(cut) { @value_at(cut) } else { @first }
   for at, entry in entries {
     invariant cut_below(rest.low) == if at == 0 { start } else { some(cuts[at - 1]) }
-    invariant rest.high == range.high
     invariant every key: K { range.has(key) or not rest.has(key) }
     invariant value == @state_from(cut_below(rest.low))
     invariant every key: K {
       is_in_any(parts, key) == (range.has(key) and not rest.has(key) and @value_of(key) <= limit)
     }
 
-    prove is_between(entry.key, cut_below(rest.low), cut_above(rest.high))
     part = split_off(edit rest, entry.key)
     proof @is_level_in(part, start, cut_above(range.high), cuts, at)
     if value <= limit { parts.push(part) }
@@ -246,11 +244,6 @@ fn split_off<K: Key + Ordered + Copy + Owned>(edit range: KeyRange<K>, cut: Cut<
       (old range).has(key) == (result.has(key) or range.has(key))
         and not (result.has(key) and range.has(key))
     }
-  } by {
-    splits(cut_below(old range.low), cut, cut_above(range.high), (key, false))
-    has_keys_between(old range, key)
-    has_keys_between(result, key)
-    has_keys_between(range, key)
   }
 
   (key, is_after) = cut

@@ -143,6 +143,7 @@ proof fn RangeMap.is_level_between(self, start: Cut<K>?, end: Cut<K>?, place: Cu
 
   claim @state(place) == @state_from(start)
 
+  // A cut before the place is before the end too, so it can't be after the start.
   prove every cut: Cut<K> {
     if @has_cut(cut) and cut <= place { start is some(low) and cut <= low }
   } by {
@@ -204,8 +205,8 @@ proof fn RangeMap.state_is_of_nearest(self, place: Cut<K>, nearest: Cut<K>) {
 
   claim @cuts.value_of(nearest) == @state(place)
 
-  @floor_is_nearest(place)
-  prove floor(@cuts.entries(), place) == nearest
+  @floor_is_nearest(place)                        // So neither of the two is after the other,
+  prove floor(@cuts.entries(), place) == nearest  // and they're the same cut.
 }
 
 proof fn RangeMap.floor_is_nearest(self, place: Cut<K>) {

@@ -48,7 +48,9 @@ demo/main.stet is a longer example, in which a file is edited during its upload.
 | **Wanted** | `:unknown` | `:missing` | `:settled` if the values are equal, or else `:different` |
 | **Not wanted** | none | none | `:surplus` |
 
-Every status but `:settled` is *outstanding*. A key can be any type that has `<` and can be a Map's key, and a value any that has `==`. A program can be released with any of them, unless it has claims of its own that rest on the map's. Its release then proves the map's claims again for its types, which takes a minute or two. That passes with Int values and keys of `Int`, `Text`, `List<Text>`, `List<Int>` or a record that holds a `List<Text>`, and with Int keys and `Bool` or `F64` values. With other types, such a release may be refused.
+Every status but `:settled` is *outstanding*. A key can be any type that has `<` and can be a Map's key, and a value any that has `==`.
+
+A program with no claims of its own can be released with any of those types. If it has a claim, even one that isn't about the map, its release may prove the map's claims again for its types, which takes a minute or two. That passes with Int values and keys of `Int`, `Text`, `List<Text>`, `List<Int>` or a record that holds a `List<Text>`, and with Int keys and `Bool` or `F64` values. **It's refused for keys that are arrays of texts,** such as `[Text; 2]`, so use a list there. It may be refused for other types too, so try a release early.
 
 ## Calls
 | Call | What it does |

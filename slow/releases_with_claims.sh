@@ -1,6 +1,6 @@
 #!/bin/sh
-# Releases programs that have a claim of their own about the map, and so have to prove the
-# package's claims again for their types. Run it from the project's top. It takes some minutes.
+# Releases programs that have a claim of their own, and so have to prove the package's claims again
+# for their types. Run it from the project's top. It takes some minutes.
 set -eu
 
 package=$PWD

@@ -1,81 +1,5 @@
-test "a key moves among the lists as either side changes" {
-  var map = WantedMap<Text, Int>.new()
-  map.want("lamp", 80)
-  expect map.keys(:unknown) == ["lamp"]
-  map.report_absent("lamp")
-  expect map.keys(:missing) == ["lamp"]
-  map.report("lamp", 20)
-  expect map.keys(:different) == ["lamp"]
-  map.want("lamp", 20)
-  expect map.keys(:settled) == ["lamp"]
-  map.unwant("lamp")
-  expect map.keys(:surplus) == ["lamp"]
-  expect Status.all.sum(status => map.count(status)) == 1
-  map.report_absent("lamp")
-  expect map.status("lamp") is none
-  expect Status.all.all(status => map.count(status) == 0)
-}
-
-test "an absence is remembered until the key is wanted" {
-  var map = WantedMap<Text, Int>.new()
-  map.report_absent("lamp")
-  map.want("lamp", 80)
-  expect map.status("lamp") == :missing
-}
-
-test "a forgotten key is unknown, and not absent" {
-  var map = WantedMap<Text, Int>.new()
-  map.want("lamp", 80)
-  map.report("lamp", 80)
-  map.forget("lamp")
-  expect map.status("lamp") == :unknown and map.wanted("lamp") == 80
-}
-
-test "a list is read in order, a page at a time" {
-  var map = WantedMap<Int, Bool>.new()
-  for key in [5, 1, 9, 3] { map.report(key, true) }
-  expect map.keys(:surplus) == [1, 3, 5, 9]
-  expect map.keys(:surplus, 3) == [1, 3, 5]
-  expect map.keys(:surplus, 3, after: 5) == [9]
-  expect map.keys(:surplus, after: 2) == [3, 5, 9]
-  expect map.keys(:surplus, 0).is_empty()
-}
-
-test "a listing judges only the keys that it covers" {
-  var map = WantedMap<Text, Int>.new()
-  for key in ["a/1", "a/2", "a/3", "b/1"] { map.want(key, 1) }
-  map.report("c/1", 1)
-  map.report_listing(with_prefix("a/"), Map.of_pairs([("a/1", 1), ("a/2", 2), ("a/4", 1)]))
-  expect map.keys(:settled) == ["a/1"]
-  expect map.keys(:different) == ["a/2"]
-  expect map.keys(:missing) == ["a/3"]
-  expect map.keys(:surplus) == ["a/4", "c/1"]
-  expect map.keys(:unknown) == ["b/1"]
-}
-
-test "a listing covers a key that is only wanted later" {
-  var map = WantedMap<Text, Int>.new()
-  map.report_listing(with_prefix("a/"), Map())
-  for key in ["a/1", "b/1"] { map.want(key, 1) }
-  expect map.status("a/1") == :missing and map.status("b/1") == :unknown
-}
-
-test "a listing with a stray key is refused, and changes nothing" {
-  var map = WantedMap<Text, Int>.new()
-  map.want("a/1", 1)
-  listing = Map<Text, Int>.of_pairs([("a/2", 1), ("b/1", 1)])
-  expect map.report_listing(with_prefix("a/"), listing) fails OutsideRange {}
-  expect map.status("a/1") == :unknown and map.observed("a/2") == :unknown
-}
-
-test "a key that is forgotten after a listing isn't absent" {
-  var map = WantedMap<Int, Int>.new()
-  map.report_listing(KeyRange {}, Map())
-  map.forget(1)
-  map.forget_range(KeyRange { low: :included(3) })
-  for key in 1..=3 { map.want(key, 0) }
-  expect map.keys(:unknown) == [1, 3] and map.keys(:missing) == [2]
-}
+// Counts the rows, listed ranges and news that the map keeps, which takes its private fields. What
+// a user can see is tested in tests/.
 
 test "a listing or forget_range frees the rows of keys that have come and gone" {
   var map = WantedMap<Int, Int>.new()

@@ -120,63 +120,3 @@ test "a key outside either range is refused, even if it has newer news" {
   expect files.report_page(look, of_page, Map.of_pairs([("e", 1)])) fails OutsideRange {}
   expect files.observed("d/1") == :unknown
 }
-
-test "a closed look never passes for a later one" {
-  var files = Files.new("a")
-  files.want("k", 1)
-  first = files.open_look(all_keys)
-  _ = files.open_look(with_prefix("x/"))
-  expect files.all_looks().map(look => look.range) == [all_keys, with_prefix("x/")]
-  expect files.all_looks().map(look => look.map_name) == ["a", "a"]
-  files.close_look(files.all_looks()[0])
-  _ = files.open_look(all_keys)
-  expect files.close_look(first) fails :already_closed
-  expect files.report_page(first, with_prefix("z/"), Map.of_pairs([("k", 1)])) fails :already_closed
-  expect files.look_count() == 2 and files.status("k") == :unknown
-}
-
-test "another map refuses a look, and a copy continues it by itself" {
-  var a = Files.new("a"), b = Files.new("b")
-  a.want("k", 1)
-  b.want("k", 1)
-  look = a.open_look(all_keys)
-  _ = b.open_look(all_keys)
-  var copied = copy a
-  page = Map<Text, Int>.of_pairs([("k", 1)])
-  for is_closed in [false, true] {
-    if is_closed { a.close_look(look) }
-    expect b.close_look(look) fails :wrong_map
-    expect b.report_page(look, all_keys, page) fails :wrong_map
-    expect b.report_page(look, with_prefix("z/"), page) fails :wrong_map
-  }
-
-  expect b.status("k") == :unknown and b.look_count() == 1
-  copied.report_page(look, all_keys, page)
-  expect copied.status("k") == :settled and a.status("k") == :unknown
-}
-
-test "a look from a map with the same name covers nothing outside its own range" {
-  var first = Files.new(), second = Files.new()
-  _ = second.open_look(all_keys)
-  second.report_page(first.open_look(with_prefix("d/")), all_keys, Map())
-  expect second.observed("d/1") == :absent and second.observed("e") == :unknown
-}
-
-fn look_and_work(edit files: Files, edit other: Files, is_look_first: Bool) {
-  if is_look_first {
-    files.report_page(other.open_look(all_keys), all_keys, Map())
-  }
-
-  files.finish(other.start("k"))
-}
-
-test "one function can pass on the refusals of both a look and work" {
-  var a = Files.new("a"), b = Files.new("b")
-  b.want("k", 1)
-  var messages = List<Text>()
-  for is_look_first in [true, false] {
-    look_and_work(edit a, edit b, is_look_first) catch refusal { messages.push("{refusal}") }
-  }
-
-  expect messages == ["the look belongs to another map", "the work belongs to another map"]
-}

@@ -147,6 +147,15 @@ test "a folder that is spelled in two ways is walked as one" {
   expect caller.map.keys(:settled) == ["a/a", "a/b"] and caller.map.is_done()
 }
 
+test "a folder's marker is one of its own files, and not its parent's" {
+  var files = Files.new()
+  report_folder(edit files, "d/", Map.of_pairs([("d/", 0)]), [])
+  report_folder(edit files, "", Map(), ["d/"])
+  expect files.keys(:surplus) == ["d/"]
+  report_folder(edit files, each("", "d/"), Map(), [])
+  expect files.observed("d/") == :absent
+}
+
 test "a marker that is listed is a key like any other" {
   var files = Files.new()
   files.want("d/a", 1)

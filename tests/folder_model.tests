@@ -1,5 +1,6 @@
-// Compares folders' listings with a model that is written from the ticket, and knows nothing of
-// ranges. As in model.tests, it keeps every report, and puts a page where its look was opened.
+// Compares folders' listings with a model that is written from the README's rules for folders, and
+// knows nothing of ranges. As in model.tests, it keeps every report, and puts a page where its look
+// was opened.
 
 import reconcile {
   KeyRange, Look, Observed, OutsideRange, WantedMap, report_folder, report_folder_page, with_prefix,

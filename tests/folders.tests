@@ -2,14 +2,9 @@ import reconcile {
   Bound, KeyRange, NotOneFolder, OutsideRange, WantedMap, report_folder, report_folder_page,
   with_prefix,
 }
+import ./helpers { wanting }
 
 type Files = WantedMap<Text, Int>
-
-fn wanting(wishes: [(Text, Int)]) -> Files {
-  var files = Files.new()
-  for (key, value) in wishes { files.want(key, value) }
-  files
-}
 
 test "a folder's listing sets its files, even those that are only wanted later" {
   var files = wanting([("d/a", 1), ("d/b", 2), ("d/c", 3)])
@@ -87,15 +82,6 @@ test "another map's look is refused before the folder is checked" {
   look = other.open_look(KeyRange {})
   expect report_folder_page(edit files, look, each("d", "d/"), Map(), []) fails :wrong_map
   expect files.observed("d/a") == :unknown
-}
-
-test "a folder's marker is one of its own files, and not its parent's" {
-  var files = Files.new()
-  report_folder(edit files, "d/", Map.of_pairs([("d/", 0)]), [])
-  report_folder(edit files, "", Map(), ["d/"])
-  expect files.keys(:surplus) == ["d/"]
-  report_folder(edit files, each("", "d/"), Map(), [])
-  expect files.observed("d/") == :absent
 }
 
 test "a folder's listing is news of its own keys, and not of those in its subfolders" {

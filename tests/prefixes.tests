@@ -1,4 +1,5 @@
-import reconcile { OutsideRange, WantedMap, with_prefix }
+import reconcile { OutsideRange, with_prefix }
+import ./helpers { wanting_each }
 
 // Every text of up to three of these characters. "." and "0" are just before and after "/".
 fn short_paths() -> List<Text> {
@@ -10,14 +11,8 @@ fn short_paths() -> List<Text> {
   paths.sorted()
 }
 
-fn wanting(keys: [Text]) -> WantedMap<Text, Int> {
-  var map = WantedMap<Text, Int>.new()
-  for key in keys { map.want(key, 1) }
-  map
-}
-
 test "a listing of a folder says nothing about its namesakes" {
-  var map = wanting(["a", "a.txt", "a/", "a/x", "a/y/z", "a0", "ab/x"])
+  var map = wanting_each(["a", "a.txt", "a/", "a/x", "a/y/z", "a0", "ab/x"])
   map.report_listing(with_prefix("a/"), Map())
   expect map.keys(:missing) == ["a/", "a/x", "a/y/z"]
   expect map.keys(:unknown) == ["a", "a.txt", "a0", "ab/x"]
@@ -27,7 +22,7 @@ test "a listing of a folder says nothing about its namesakes" {
 test "a listing of a prefix judges just the keys that start with it, whenever they're wanted" {
   paths = short_paths()
   for prefix in paths {
-    var early = wanting(paths), late = wanting([])
+    var early = wanting_each(paths), late = wanting_each([])
     early.report_listing(with_prefix(prefix), Map())
     late.report_listing(with_prefix(prefix), Map())
     for path in paths { late.want(path, 1) }
@@ -40,7 +35,7 @@ test "a listing of a prefix judges just the keys that start with it, whenever th
 
 test "forgetting a prefix withdraws just the keys that start with it" {
   paths = short_paths()
-  var listed = wanting(paths)
+  var listed = wanting_each(paths)
   listed.report_listing(with_prefix(""), Map())
   for prefix in paths {
     var map = copy listed

@@ -2,7 +2,7 @@ import reconcile {
   Bound, KeyRange, NotOneFolder, OutsideRange, WantedMap, report_folder, report_folder_page,
   with_prefix,
 }
-import ./helpers { wanting }
+import ./helpers { wanting, wanting_each }
 
 type Files = WantedMap<Text, Int>
 
@@ -22,6 +22,16 @@ test "everything in a subfolder that is no longer there is gone" {
   report_folder(edit files, "d/", Map(), [])
   expect files.status("d/old/f") == :missing
   expect files.observed("d/old/deep/g") == :absent and files.status("d/old/deep/g") is none
+}
+
+test "the keys in a subfolder that is back stay missing until it's reported" {
+  var files = wanting([("d/a", 1)])
+  report_folder(edit files, "", Map(), [])
+  expect files.status("d/a") == :missing
+  report_folder(edit files, "", Map(), ["d/"])
+  expect files.status("d/a") == :missing
+  report_folder(edit files, "d/", Map.of_pairs([("d/a", 1)]), [])
+  expect files.status("d/a") == :settled
 }
 
 test "a tree is reported a folder at a time, and a file may share a subfolder's name" {
@@ -63,6 +73,28 @@ test "a folder's page leaves finished work alone, and is refused once its look i
   expect report_folder_page(edit files, look, "d", Map(), []) fails :already_closed
 }
 
+test "a second page of one folder replaces the first, and doesn't add to it" {
+  var files = wanting([("d/a", 1), ("d/b", 1)])
+  look = files.open_look(KeyRange {})
+  report_folder_page(edit files, look, "d/", Map.of_pairs([("d/a", 1), ("d/x", 9)]), [])
+  report_folder_page(edit files, look, "d/", Map.of_pairs([("d/b", 1)]), [])
+  expect files.status("d/a") == :missing and files.status("d/b") == :settled
+  expect files.observed("d/x") == :absent and files.status("d/x") is none
+}
+
+test "a key that was forgotten during a look stays unknown until a later listing covers it" {
+  var files = Files.new()
+  files.report("d/x", 1)
+  look = files.open_look(KeyRange {})
+  files.forget("d/x")
+  report_folder_page(edit files, look, "d/", Map(), [])
+  files.close_look(look)
+  for key in ["d/x", "d/y"] { files.want(key, 1) }
+  expect files.status("d/x") == :unknown and files.status("d/y") == :missing
+  report_folder(edit files, "", Map(), [])
+  expect files.keys(:missing) == ["d/x", "d/y"]
+}
+
 test "a folder's page stays within its look's range" {
   var files = wanting([("d/a1", 1), ("d/b", 1)])
   look = files.open_look(with_prefix("d/a"))
@@ -98,6 +130,17 @@ test "a folder's files can have any type of value" {
   report_folder(edit tags, "d/", Map.of_pairs([("d/a", ["draft"])]), [])
   report_folder_page(edit tags, tags.open_look(KeyRange {}), "", Map(), ["d/"])
   expect tags.keys(:settled) == ["d/a"]
+}
+
+test "a folder's page leaves a forgotten range unknown, and sets the keys after it" {
+  keys = List.filled_by(200, number => "p/{number.zero_pad(3)}")
+  var files = wanting_each(keys)
+  for key in keys { files.report(key, 1) }
+  look = files.open_look(KeyRange {})
+  files.forget_range(KeyRange { low: :included("p/000"), high: :included("p/149") })
+  report_folder_page(edit files, look, "", Map(), [])
+  expect files.count(:unknown) == 150 and files.count(:missing) == 50
+  expect files.keys(:missing, 1) == ["p/150"]
 }
 
 // The model's keys are too few for a page to skip any.

@@ -27,6 +27,19 @@ test "a listing with a stray key is refused, and changes nothing" {
   expect map.status("a/1") == :unknown and map.observed("a/2") == :unknown
 }
 
+test "a range whose ends are the wrong way around has no keys" {
+  var map = WantedMap<Text, Int>.new()
+  map.want("m", 1)
+  map.report("m", 1)
+  backward = KeyRange<Text> { low: :included("z"), high: :included("a") }
+  map.report_listing(backward, Map())
+  expect map.status("m") == :settled and map.observed("m") == :present(1)
+  map.forget_range(backward)
+  expect map.status("m") == :settled and map.observed("m") == :present(1)
+  expect map.report_listing(backward, Map.of_pairs([("m", 2)])) fails OutsideRange {}
+  expect map.status("m") == :settled and map.observed("m") == :present(1)
+}
+
 test "a key that is forgotten after a listing isn't absent" {
   var map = WantedMap<Int, Int>.new()
   map.report_listing(KeyRange {}, Map())

@@ -112,6 +112,16 @@ test "a page covers the keys in both ranges, and a look's last page wins" {
   expect files.status("d/3") == :settled and files.keys(:unknown) == ["c", "e"]
 }
 
+test "a page that has no key in common with its look covers nothing" {
+  var files = Files.new()
+  for key in ["a/1", "b/1"] { files.want(key, 1) }
+  look = files.open_look(with_prefix("a/"))
+  elsewhere = with_prefix("b/")
+  files.report_page(look, elsewhere, Map())
+  expect files.report_page(look, elsewhere, Map.of_pairs([("b/1", 1)])) fails OutsideRange {}
+  expect files.keys(:unknown) == ["a/1", "b/1"]
+}
+
 test "a key outside either range is refused, even if it has newer news" {
   var files = Files.new()
   (of_look, of_page) = each((with_prefix("d/"), all_keys), (all_keys, with_prefix("d/")))

@@ -2,20 +2,12 @@
 // long each phase took. If a report compared each file with each subfolder, it would run for hours.
 
 import reconcile { WantedMap, report_folder }
+import ./support/counts { check_counts }
+import ./support/timing { timed }
 
 const count = 1_000_000
 
 type Files = WantedMap<Text, Int>
-
-fn timed<E>(title: Str, phase: fn() fails E) fails E {
-  start = Clock.monotonic()
-  phase()
-  Console.print("{title}: {(Clock.monotonic() - start).ms()} ms")
-}
-
-fn check_surplus(files: Files, expected: Int) {
-  if files.count(:surplus) != expected { panic("the wrong number of keys is present") }
-}
 
 fn main() {
   var files = Files.new()
@@ -24,7 +16,7 @@ fn main() {
   subfolders = names.map(name => name + "/")
 
   timed("report the top", () => report_folder(edit files, "", top, subfolders))
-  check_surplus(files, count)
+  check_counts(files, [0, 0, count, 0, 0])
 
   timed("report each subfolder", () => {
     for folder in subfolders {
@@ -32,8 +24,8 @@ fn main() {
     }
   })
 
-  check_surplus(files, 2 * count)
+  check_counts(files, [0, 0, 2 * count, 0, 0])
 
   timed("report that the subfolders are gone", () => report_folder(edit files, "", top, []))
-  check_surplus(files, count)
+  check_counts(files, [0, 0, count, 0, 0])
 }

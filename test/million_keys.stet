@@ -1,7 +1,9 @@
 // Takes a million paths through each call, checks the counts, and prints how long each phase took.
 // Most phases make a call for each key, so one that scanned the map would run for hours.
 
-import reconcile { KeyRange, Status, WantedMap, with_prefix }
+import reconcile { KeyRange, WantedMap, with_prefix }
+import ./support/counts { check_counts }
+import ./support/timing { timed }
 
 const folder_count = 10_000
 const folder_size = 100
@@ -15,18 +17,6 @@ fn path(file: Int) -> Text { "{folder_name(file / folder_size)}{file % folder_si
 
 // Visits each number below `count` once, out of order. The multiplier is a prime.
 fn scattered(step: Int, count: Int) -> Int { step * 7919 % count }
-
-fn timed<E>(title: Str, phase: fn() fails E) fails E {
-  start = Clock.monotonic()
-  phase()
-  Console.print("{title}: {(Clock.monotonic() - start).ms()} ms")
-}
-
-// The counts are in the order unknown, missing, surplus, different, settled.
-fn check_counts(files: Files, expected: [Int]) {
-  counts = Status.all.map(status => Int(files.count(status)))
-  if counts != expected { panic("the counts are {counts}, and not {expected}") }
-}
 
 // Of every four files, one is missing, one is different and two are as wanted.
 fn folder_listing(folder: Int) -> Map<Text, Int> {

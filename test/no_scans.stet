@@ -1,14 +1,11 @@
 // Times each call on a small map and on one that is a thousand times as large, in which every list
-// is long. A call that only searches takes a few times as long there, and one that scans takes
-// hundreds of times as long. Since only the ratio counts, the machine's speed doesn't matter.
-//
-// It does that with no look open, and again with an open look and news for each shelf.
+// is long. It does that with no look open, and again with an open look and news for each shelf.
 
 import reconcile { KeyRange, Status, WantedMap }
+import ./support/timing { best_time, check_no_scan }
 
 const small_size = 100
 const large_size = 1000 * small_size
-const max_ratio = 25
 
 type Rack = WantedMap<Int, Int>
 
@@ -115,31 +112,23 @@ fn run(probe: Probe, edit rack: Rack, base: Int) {
   }
 }
 
-// Probes the shelves in the middle, which a scan from either end is slow to reach. The best of many
-// short rounds is hardly affected by other load on the machine.
-fn best_time(probe: Probe, edit rack: Rack, shelf_count: Int) -> Duration {
+// Probes the shelves in the middle, which a scan from either end is slow to reach.
+fn time_probe(probe: Probe, edit rack: Rack, shelf_count: Int) -> Duration {
   first = (shelf_count - small_size) / 2
-  var best = 1h
-  for _ in 0..30 {
-    start = Clock.monotonic()
+  best_time(30, () => {
     for step in 0..10 * small_size {
       run(probe, edit rack, (first + step % small_size) * shelf_size)
     }
-
-    best = min(best, Clock.monotonic() - start)
-  }
-
-  best
+  })
 }
 
 fn compare_sizes(has_looks: Bool) {
   Console.print(if has_looks { "With open looks:" } else { "With no open look:" })
   var small = rack_of(small_size, has_looks), large = rack_of(large_size, has_looks)
   for probe in Probe.all {
-    on_small = best_time(probe, edit small, small_size)
-    on_large = best_time(probe, edit large, large_size)
-    Console.print("{probe.name}: {on_small} on the small map, and {on_large} on the large one")
-    if on_large > on_small * max_ratio { panic("{probe.name} seems to scan the map") }
+    on_small = time_probe(probe, edit small, small_size)
+    on_large = time_probe(probe, edit large, large_size)
+    check_no_scan(probe.name, on_small, on_large)
   }
 }
 

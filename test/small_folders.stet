@@ -1,18 +1,17 @@
 // Times the report of a small folder above a small tree, and above one that is a thousand times as
-// large. As in no_scans.stet, only the ratio counts, so the machine's speed doesn't matter.
+// large.
 
-import reconcile {
-  KeyRange, Look, Status, WantedMap, report_folder, report_folder_page, with_prefix,
-}
+import reconcile { KeyRange, Look, WantedMap, report_folder, report_folder_page, with_prefix }
+import ./support/counts { check_counts }
+import ./support/timing { best_time, check_no_scan }
 
 const small_size = 100
 const large_size = 1000 * small_size
-const max_ratio = 25
 
 type Files = WantedMap<Text, Int>
 
 // Each album is a listed range of its own, with a key of every status and one that was forgotten.
-fn add_albums(edit files: Files, count: Int) {
+fn add_album_folders(edit files: Files, count: Int) {
   for number in 0..count {
     album = "photos/{number}/"
     for name in ["settled", "different", "missing", "raw/unknown"] { files.want(album + name, 1) }
@@ -26,12 +25,9 @@ fn add_albums(edit files: Files, count: Int) {
   }
 }
 
-// The best of many short rounds is hardly affected by other load on the machine.
-fn best_time(edit files: Files, look: Look<Text>?, subfolders: [Text]) -> Duration {
+fn time_top_folder(edit files: Files, look: Look<Text>?, subfolders: [Text]) -> Duration {
   found = Map<Text, Int>.of_pairs([("notes", 1), ("todo", 1)])
-  var best = 1h
-  for _ in 0..30 {
-    start = Clock.monotonic()
+  best_time(30, () => {
     for _ in 0..100 {
       // This keeps each report from being a mere repeat.
       files.forget_range(with_prefix("music/"))
@@ -41,33 +37,23 @@ fn best_time(edit files: Files, look: Look<Text>?, subfolders: [Text]) -> Durati
         report_folder(edit files, "", found, subfolders)
       }
     }
-
-    best = min(best, Clock.monotonic() - start)
-  }
-
-  best
+  })
 }
 
 // A look that is open here has news of every album.
 type Setting = no_look | under_a_look | as_a_page
 
-fn check_counts(files: Files, expected: [Int]) {
-  counts = Status.all.map(status => Int(files.count(status)))
-  if counts != expected { panic("the counts are {counts}, and not {expected}") }
-}
-
 fn measure(setting: Setting, size: Int) -> Map<Text, Duration> {
   var files = Files.new(), times = Map<Text, Duration>()
   if setting is not :no_look { _ = files.open_look(KeyRange {}) }
-  add_albums(edit files, size)
+  add_album_folders(edit files, size)
   look = if setting is :as_a_page { some(files.open_look(KeyRange {})) } else { none }
 
-  // The counts are in the order unknown, missing, surplus, different, settled.
-  times["named"] = best_time(edit files, look, ["photos/"])
+  times["named"] = time_top_folder(edit files, look, ["photos/"])
   check_counts(files, [size, size, size + 2, size, size])
 
   // The first report without the subfolder has to change its keys. The rest mustn't visit them.
-  times["gone"] = best_time(edit files, look, [])
+  times["gone"] = time_top_folder(edit files, look, [])
   check_counts(files, [0, 4 * size, 2, 0, 0])
   times
 }
@@ -77,9 +63,7 @@ fn main() {
     small = measure(setting, small_size)
     for subfolder, on_large in measure(setting, large_size) {
       title = "{setting.name}, with the subfolder {subfolder}"
-      on_small = small[subfolder]
-      Console.print("{title}: {on_small} on the small map, and {on_large} on the large one")
-      if on_large > on_small * max_ratio { panic("a folder's report seems to scan the map") }
+      check_no_scan(title, small[subfolder], on_large)
     }
   }
 }

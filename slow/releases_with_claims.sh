@@ -3,14 +3,7 @@
 # for their types. Run it from the project's top. It takes some minutes.
 set -eu
 
-package=$PWD
-project=$(mktemp -d)
-trap 'rm -rf "$project"' EXIT
-cd "$project"
-cp "$package/package.stet" .
-mkdir src
-echo 'fn main() {}' > src/main.stet
-stet add "$package" local/reconcile
+. test/support/caller.sh
 
 # Takes the type of key, the type of value, a key and a value.
 expect_release_with() {

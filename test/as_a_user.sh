@@ -3,20 +3,13 @@
 # README says, and a program that tampers with a Work or a Look has to be refused.
 set -eu
 
-package=$PWD
-project=$(mktemp -d)
-trap 'rm -rf "$project"' EXIT
-cd "$project"
-cp "$package/package.stet" .
-mkdir src
+. test/support/caller.sh
 
 # Prints the README's nth fenced block.
 readme_block() {
   awk -v n="$1" '/^```/ { fences++; next } fences == 2 * n - 1' "$package/README.md"
 }
 
-readme_block 1 > src/main.stet
-stet add "$package" local/reconcile
 for example in 1 3 5 7; do
   readme_block "$example" > src/main.stet
   stet run src/main.stet > printed

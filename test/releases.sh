@@ -4,14 +4,7 @@
 # type of key and value, and a search that gives up refuses the release.
 set -eu
 
-package=$PWD
-project=$(mktemp -d)
-trap 'rm -rf "$project"' EXIT
-cd "$project"
-cp "$package/package.stet" .
-mkdir src
-echo 'fn main() {}' > src/main.stet
-stet add "$package" local/reconcile
+. test/support/caller.sh
 
 # Releases the program on standard input, which then has to print this.
 expect_release_to_print() {

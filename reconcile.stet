@@ -1,9 +1,14 @@
 // A map with a wanted side and an observed side for every key, which keeps live lists of what is
 // missing, surplus, different and settled.
+//
+// This file has the types and the calls. Their workings are in wanted_map/, by subject, and so are
+// the terms that their claims use.
 
 pub module
 
 must only panic explicitly
+
+part wanted_map/checks, wanted_map/listings, wanted_map/terms, wanted_map/upkeep
 
 import sorted { SortedMap }
 import ./comparison { compare, is_outstanding }
@@ -624,459 +629,4 @@ pub fn report_folder_page<V: Equal + Copy + Owned>(
   if not folders.is_one_folder(folder, files, subfolders) { fail NotOneFolder {} }
   check_inside(look.range, files)
   map.set_parts(look.id, folders.covered_parts(look.range, folder, subfolders), files)
-}
-
-// A plain listing counts as the page of a look that has only just been opened.
-fn WantedMap.report_parts(edit self, parts: [KeyRange<K>], listing: Map<K, V>) {
-  proved require every key, _ in listing { key_range.is_in_any(parts, key) }
-  claim every key: K {
-    if listing.get(key) is some(value) {
-      identical(@observed(key), :present(value))
-    } else if key_range.is_in_any(parts, key) {
-      @observed(key) is :absent
-    } else {
-      identical(@observed(key), (old self).observed(key))
-    }
-  }
-
-  claim every id: Int, key: K {
-    if @looks.is_open(id) {
-      (@looks.stamp(key) > id) == ((old @looks).stamp(key) > id or key_range.is_in_any(parts, key))
-    }
-  }
-
-  claim @has_only_taken_a_listing(old self)
-
-  look_id = @looks.open(KeyRange {})
-  @set_parts(look_id, parts, listing)
-  @looks.close(look_id)
-}
-
-// Takes a look's page that covers several ranges.
-fn WantedMap.set_parts(edit self, look_id: Int, parts: [KeyRange<K>], listing: Map<K, V>) {
-  proved require @looks.is_open(look_id)
-  proved require every key, _ in listing { key_range.is_in_any(parts, key) }
-  spec was = old self
-  claim every key: K {
-    if not key_range.is_in_any(parts, key) or was.looks.stamp(key) > look_id {
-      identical(@observed(key), was.observed(key))
-    } else if listing.get(key) is some(value) {
-      identical(@observed(key), :present(value))
-    } else {
-      @observed(key) is :absent
-    }
-  }
-
-  claim @looks.has_noted_parts(was.looks, look_id, parts)
-  claim @has_only_taken_a_listing(was)
-
-  for at, part in parts {
-    invariant @wants_the_same_as(was) and @has_the_same_work_as(was)
-    invariant every key: K {
-      @has_judged(was, look_id, listing, key, key_range.is_in_any(parts[..at], key))
-    }
-
-    @update_unlisted(look_id, part, listing)
-  }
-
-  @set_listed(look_id, listing)
-  for at, part in parts {
-    invariant @looks.has_noted_parts(was.looks, look_id, parts[..at])
-
-    @looks.note_page(look_id, part)
-  }
-}
-
-fn WantedMap.check_open(self, look: Look<K>) fails LookRefusal {
-  if look.map_name != @name { fail :wrong_map }
-  if not @looks.ranges.has(look.id) { fail :already_closed }
-}
-
-// Judges absent the keys that a look's page covers and leaves out, unless they have newer news.
-fn WantedMap.set_unlisted(edit self, look_id: Int, range: KeyRange<K>, listing: Map<K, V>) {
-  proved require @looks.is_open(look_id)
-  spec was = old self
-  claim @wants_the_same_as(was) and @has_the_same_work_as(was)
-  claim every key: K {
-    if not range.has(key) or was.looks.stamp(key) > look_id {
-      identical(@observed(key), was.observed(key))
-    } else {
-      @sides.is_covered(key) and (listing.has(key) or @observed(key) is :absent)
-    }
-  }
-
-  claim every key: K {
-    if @sides.is_covered(key) != was.sides.is_covered(key) {
-      @sides.is_covered(key)
-        and range.has(key)
-        and (was.looks.stamp(key) <= look_id or was.looks.was_named_last(key))
-    }
-  }
-
-  claim every key: K {
-    if @sides.has_needless_row(key) {
-      was.sides.has_needless_row(key) or (listing.has(key) and was.looks.stamp(key) <= look_id)
-    }
-  }
-
-  // It can change nothing under newer news of a whole range, so it doesn't visit the keys there.
-  parts = @looks.parts_not_covered_after(look_id, range)
-  for at, part in parts {
-    invariant @wants_the_same_as(was) and @has_the_same_work_as(was)
-    invariant every key: K {
-      @has_judged(was, look_id, listing, key, key_range.is_in_any(parts[..at], key))
-    }
-
-    @set_unlisted_part(look_id, part, listing)
-  }
-}
-
-// Does that for a range whose only newer news is of single keys.
-fn WantedMap.set_unlisted_part(edit self, look_id: Int, range: KeyRange<K>, listing: Map<K, V>) {
-  proved require @looks.is_open(look_id)
-  proved require every key: K {
-    if range.has(key) { @looks.stamp(key) <= look_id or @looks.was_named_last(key) }
-  }
-
-  spec was = old self
-  claim @wants_the_same_as(was) and @has_the_same_work_as(was)
-  claim every key: K { @has_judged(was, look_id, listing, key, range.has(key)) }
-
-  named = @looks.keys_named_after(look_id, range)
-  forgotten = named.filter(key => @observed(key) is :unknown)
-  @sides.set_covered(range, true)
-
-  // Now that the keys around them are absent, a key that was forgotten since needs a row to say so,
-  // and one that is known to be absent no longer does.
-  @set_each_observed(forgotten, :unknown)
-  absent = @sides.keys_with_rows(range, key => {
-    if @looks.has_newer_news(look_id, key) {
-      @observed(key) is :absent
-    } else {
-      not listing.has(key)
-    }
-  })
-
-  @set_each_observed(absent, :absent)
-}
-
-// Does what `set_unlisted` does, without visiting the keys that an earlier listing found missing. A
-// small folder can have any number of those, in a subfolder that is gone or is yet to be made.
-fn WantedMap.update_unlisted(edit self, look_id: Int, range: KeyRange<K>, listing: Map<K, V>) {
-  proved require @looks.is_open(look_id)
-  spec was = old self
-  claim @wants_the_same_as(was) and @has_the_same_work_as(was)
-  claim every key: K { @has_judged(was, look_id, listing, key, range.has(key)) }
-
-  parts = @sides.uncovered_parts(range)
-  for at, part in parts {
-    invariant @wants_the_same_as(was) and @has_the_same_work_as(was)
-    invariant every key: K {
-      @has_judged(was, look_id, listing, key, key_range.is_in_any(parts[..at], key))
-    }
-
-    @set_unlisted(look_id, part, listing)
-  }
-
-  gone = @keys_that_may_exist(
-    range,
-    key => not listing.has(key) and not @looks.has_newer_news(look_id, key),
-    key => @looks.end_of_newer_news(look_id, key),
-  )
-
-  @set_each_observed(gone, :absent)
-}
-
-// Returns the keys in a range that have a row, aren't known to be absent, and pass a test.
-// `skip_to` is as for `KeyList.keys_in`.
-fn WantedMap.keys_that_may_exist(
-  self,
-  range: KeyRange<K>,
-  matches: fn(K) -> Bool,
-  skip_to: fn(K) -> Bound<K>,
-) -> List<K> {
-  proved require every from: K, key: K {
-    if key_range.is_in_stretch(key, from, skip_to(from)) { not matches(key) }
-  }
-
-  claim every key in result { range.has(key) and matches(key) }
-  claim every key: K {
-    if range.has(key) and @has_row(key) and @observed(key) is not :absent and matches(key) {
-      result.has(key)
-    }
-  }
-
-  @lists.list(:unknown).keys_in(range, matches, skip_to)
-    + @lists.list(:surplus).keys_in(range, matches, skip_to)
-    + @lists.list(:different).keys_in(range, matches, skip_to)
-    + @lists.list(:settled).keys_in(range, matches, skip_to)
-    + @sides.forgotten.keys_in(range, matches, skip_to)
-}
-
-// Reports the keys that a look's page lists, unless they have newer news.
-fn WantedMap.set_listed(edit self, look_id: Int, listing: Map<K, V>) {
-  proved require @looks.is_open(look_id)
-  spec was = old self
-  claim @wants_the_same_as(was) and @has_the_same_work_as(was)
-  claim every key: K {
-    if listing.get(key) is some(value) and was.looks.stamp(key) <= look_id {
-      identical(@observed(key), :present(value))
-    } else {
-      identical(@observed(key), was.observed(key))
-    }
-  }
-
-  claim every key: K { @sides.is_covered(key) == was.sides.is_covered(key) }
-  claim every key: K {
-    if @sides.has_needless_row(key) { was.sides.has_needless_row(key) }
-  }
-
-  for key, value in listing {
-    invariant @wants_the_same_as(was) and @has_the_same_work_as(was)
-    invariant every other: K {
-      if listing.get(other) is some(listed)
-          and was.looks.stamp(other) <= look_id
-          and not _rest.has(other) {
-        identical(@observed(other), :present(listed))
-      } else {
-        identical(@observed(other), was.observed(other))
-      }
-    }
-
-    if not @looks.has_newer_news(look_id, key) { @set_observed(key, :present(value)) }
-  }
-}
-
-fn WantedMap.set_wanted(edit self, key: K, take wanted: V?) {
-  claim @has_set_wanted(old self, key, old wanted)
-  claim @observes_the_same_as(old self) and @has_the_same_work_as(old self)
-
-  change = @sides.set_wanted(key, wanted)
-  @lists.move(key, change.was, change.now)
-  if not @started.has(key) { update_ready(edit @ready, key, change) }
-}
-
-fn WantedMap.set_observed(edit self, key: K, take observed: Observed<V>) {
-  claim @has_set_observed(old self, key, old observed)
-  claim @wants_the_same_as(old self) and @has_the_same_work_as(old self)
-  claim every other: K {
-    @sides.has_needless_row(other) == (other != key and (old @sides).has_needless_row(other))
-  }
-
-  change = @sides.set_observed(key, observed)
-  @lists.move(key, change.was, change.now)
-  if not @started.has(key) { update_ready(edit @ready, key, change) }
-}
-
-fn WantedMap.set_each_observed(edit self, keys: [K], observed: Observed<V>) {
-  claim every key: K {
-    identical(@observed(key), if keys.has(key) { observed } else { (old self).observed(key) })
-  }
-
-  claim @wants_the_same_as(old self) and @has_the_same_work_as(old self)
-  claim every key: K {
-    @sides.has_needless_row(key) == (not keys.has(key) and (old @sides).has_needless_row(key))
-  }
-
-  claim every key: K { @sides.is_covered(key) == (old @sides).is_covered(key) }
-
-  for key in keys { @set_observed(key, observed) }
-}
-
-// A stray key suggests that the range is wrong, and then keys would wrongly be judged absent.
-fn check_inside<K: Key + Ordered + Copy + Owned, V>(range: KeyRange<K>, listing: Map<K, V>)
-    fails OutsideRange {
-  for key, _ in listing {
-    if not range.has(key) { fail OutsideRange {} }
-  }
-}
-
-fn update_ready<K: Key + Ordered + Copy + Owned>(
-  edit ready: KeyList<K>,
-  key: K,
-  change: Transition,
-) {
-  if is_outstanding(change.was) == is_outstanding(change.now) { return }
-  if is_outstanding(change.now) { ready.add(key) } else { ready.remove(key) }
-}
-
-// The claims above are written in these terms.
-
-pub spec fn WantedMap.is_ready(self, key: K) -> Bool {
-  is_outstanding(@status(key)) and @work_on(key) is none
-}
-
-pub spec fn WantedMap.is_in_progress(self, work: Work<K, V>) -> Bool {
-  work.map_name == @name and @work_on(work.key) is some(current) and current.id == work.id
-}
-
-pub spec fn WantedMap.has_ended(self, work: Work<K, V>) -> Bool {
-  work.map_name == @name and work.id < @next_work_id and not @is_in_progress(work)
-}
-
-pub spec fn WantedMap.revives_no_work_of(self, was: WantedMap<K, V>) -> Bool {
-  every work: Work<K, V> {
-    if was.has_ended(work) { @has_ended(work) } else { true }
-  }
-}
-
-// The range that a look was opened at, or none if it isn't open on this map.
-pub spec fn WantedMap.range_of(self, look: Look<K>) -> KeyRange<K>? {
-  if look.map_name == @name { @looks.ranges.value_of(look.id) } else { none }
-}
-
-pub spec fn WantedMap.is_open(self, look: Look<K>) -> Bool {
-  look.map_name == @name and @looks.is_open(look.id)
-}
-
-pub spec fn WantedMap.has_closed(self, look: Look<K>) -> Bool {
-  look.map_name == @name and look.id < @looks.next_id and not @is_open(look)
-}
-
-pub spec fn WantedMap.reopens_no_look_of(self, was: WantedMap<K, V>) -> Bool {
-  every look: Look<K> { not was.has_closed(look) or @has_closed(look) }
-}
-
-pub spec fn Look.is_older_than(self, other: Look<K>) -> Bool { @id < other.id }
-
-pub spec fn WantedMap.has_newer_news(self, look: Look<K>, key: K) -> Bool {
-  @looks.stamp(key) > look.id
-}
-
-// Whether a key's newest news, as the open looks have it, is that it was given to `forget`.
-pub spec fn WantedMap.was_forgotten_by_name(self, key: K) -> Bool {
-  @looks.was_named_last(key) and @observed(key) is :unknown
-}
-
-pub spec fn WantedMap.forgets_no_key_by_name(self, was: WantedMap<K, V>) -> Bool {
-  every key: K {
-    was.was_forgotten_by_name(key) or not @was_forgotten_by_name(key)
-  }
-}
-
-pub spec fn WantedMap.has_row(self, key: K) -> Bool { @sides.has_row(key) }
-
-// Whether a single report has set a key apart from the range around it.
-pub spec fn WantedMap.is_singled_out(self, key: K) -> Bool {
-  if @sides.is_covered(key) { @observed(key) is :unknown } else { @observed(key) is :absent }
-}
-
-pub spec fn WantedMap.has_no_needless_row(self) -> Bool {
-  every key: K { not @sides.has_needless_row(key) }
-}
-
-pub spec fn WantedMap.keeps_only_keys_with_a_status(self, range: KeyRange<K>) -> Bool {
-  every key: K {
-    if range.has(key) and @has_row(key) { @status(key) is not none } else { true }
-  }
-}
-
-pub spec fn WantedMap.wants_the_same_as(self, was: WantedMap<K, V>) -> Bool {
-  every key: K { identical(@wanted(key), was.wanted(key)) }
-}
-
-pub spec fn WantedMap.observes_the_same_as(self, was: WantedMap<K, V>) -> Bool {
-  every key: K { identical(@observed(key), was.observed(key)) }
-}
-
-pub spec fn WantedMap.has_the_same_work_as(self, was: WantedMap<K, V>) -> Bool {
-  identical(@started, was.started) and @next_work_id == was.next_work_id
-}
-
-// The type's claims on every method don't reach the calls on folders, so those claim this instead.
-pub spec fn WantedMap.has_only_taken_a_listing(self, was: WantedMap<K, V>) -> Bool {
-  @name == was.name
-    and @wants_the_same_as(was)
-    and @has_the_same_work_as(was)
-    and (every id: Int { @looks.ranges.value_of(id) == was.looks.ranges.value_of(id) })
-    and @looks.next_id >= was.looks.next_id
-    and @forgets_no_key_by_name(was)
-    and (@has_no_needless_row() or not was.has_no_needless_row())
-    and every key: K {
-      was.is_singled_out(key) or was.was_forgotten_by_name(key) or not @is_singled_out(key)
-    }
-}
-
-// Whether a key is as a page has to leave it, before the keys that it lists are set.
-spec fn WantedMap.has_judged(
-  self,
-  was: WantedMap<K, V>,
-  look_id: Int,
-  listing: Map<K, V>,
-  key: K,
-  is_on_page: Bool,
-) -> Bool {
-  is_set = is_on_page and was.looks.stamp(key) <= look_id
-  is_observed_right = if is_set {
-    @sides.is_covered(key) and (listing.has(key) or @observed(key) is :absent)
-  } else {
-    identical(@observed(key), was.observed(key))
-  }
-
-  is_covered_right = @sides.is_covered(key) == was.sides.is_covered(key)
-    or (@sides.is_covered(key) and is_on_page and (is_set or was.looks.was_named_last(key)))
-  is_row_right = was.sides.has_needless_row(key)
-    or not @sides.has_needless_row(key)
-    or (listing.has(key) and was.looks.stamp(key) <= look_id)
-  is_observed_right and is_covered_right and is_row_right
-}
-
-// Each of these says that one key has a new value, and that every other key is as it was.
-
-pub spec fn WantedMap.has_set_wanted(self, was: WantedMap<K, V>, key: K, wanted: V?) -> Bool {
-  identical(@wanted(key), wanted)
-    and every other: K { other == key or identical(@wanted(other), was.wanted(other)) }
-}
-
-pub spec fn WantedMap.has_set_observed(
-  self,
-  was: WantedMap<K, V>,
-  key: K,
-  observed: Observed<V>,
-) -> Bool {
-  identical(@observed(key), observed) and every other: K {
-    other == key or identical(@observed(other), was.observed(other))
-  }
-}
-
-pub spec fn WantedMap.has_set_work(self, was: WantedMap<K, V>, key: K, work: Work<K, V>?) -> Bool {
-  identical(@work_on(key), work) and every other: K {
-    other == key or identical(@work_on(other), was.work_on(other))
-  }
-}
-
-// Each of these says just which keys have gained newer news, and for which of the open looks.
-
-pub spec fn WantedMap.has_the_same_news_as(self, was: WantedMap<K, V>) -> Bool {
-  every look: Look<K>, key: K {
-    not @is_open(look) or @has_newer_news(look, key) == was.has_newer_news(look, key)
-  }
-}
-
-pub spec fn WantedMap.has_noted_key(self, was: WantedMap<K, V>, noted: K) -> Bool {
-  every look: Look<K>, key: K {
-    not @is_open(look)
-      or @has_newer_news(look, key) == (was.has_newer_news(look, key) or key == noted)
-  }
-}
-
-pub spec fn WantedMap.has_noted_range(self, was: WantedMap<K, V>, range: KeyRange<K>) -> Bool {
-  every look: Look<K>, key: K {
-    not @is_open(look)
-      or @has_newer_news(look, key) == (was.has_newer_news(look, key) or range.has(key))
-  }
-}
-
-pub spec fn WantedMap.has_noted_page(
-  self,
-  was: WantedMap<K, V>,
-  source: Look<K>,
-  range: KeyRange<K>,
-) -> Bool {
-  every look: Look<K>, key: K {
-    not @is_open(look)
-      or @has_newer_news(look, key)
-        == (was.has_newer_news(look, key)
-          or (look.is_older_than(source) and source.range.has(key) and range.has(key)))
-  }
 }

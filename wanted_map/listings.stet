@@ -1,0 +1,245 @@
+// How a listing sets the keys that it covers.
+
+part of reconcile
+
+// A plain listing counts as the page of a look that has only just been opened.
+fn WantedMap.report_parts(edit self, parts: [KeyRange<K>], listing: Map<K, V>) {
+  proved require every key, _ in listing { key_range.is_in_any(parts, key) }
+  claim every key: K {
+    if listing.get(key) is some(value) {
+      identical(@observed(key), :present(value))
+    } else if key_range.is_in_any(parts, key) {
+      @observed(key) is :absent
+    } else {
+      identical(@observed(key), (old self).observed(key))
+    }
+  }
+
+  claim every id: Int, key: K {
+    if @looks.is_open(id) {
+      (@looks.stamp(key) > id) == ((old @looks).stamp(key) > id or key_range.is_in_any(parts, key))
+    }
+  }
+
+  claim @has_only_taken_a_listing(old self)
+
+  look_id = @looks.open(KeyRange {})
+  @set_parts(look_id, parts, listing)
+  @looks.close(look_id)
+}
+
+// Takes a look's page that covers several ranges.
+fn WantedMap.set_parts(edit self, look_id: Int, parts: [KeyRange<K>], listing: Map<K, V>) {
+  proved require @looks.is_open(look_id)
+  proved require every key, _ in listing { key_range.is_in_any(parts, key) }
+  spec was = old self
+  claim every key: K {
+    if not key_range.is_in_any(parts, key) or was.looks.stamp(key) > look_id {
+      identical(@observed(key), was.observed(key))
+    } else if listing.get(key) is some(value) {
+      identical(@observed(key), :present(value))
+    } else {
+      @observed(key) is :absent
+    }
+  }
+
+  claim @looks.has_noted_parts(was.looks, look_id, parts)
+  claim @has_only_taken_a_listing(was)
+
+  for at, part in parts {
+    invariant @wants_the_same_as(was) and @has_the_same_work_as(was)
+    invariant every key: K {
+      @has_judged(was, look_id, listing, key, key_range.is_in_any(parts[..at], key))
+    }
+
+    @update_unlisted(look_id, part, listing)
+  }
+
+  @set_listed(look_id, listing)
+  for at, part in parts {
+    invariant @looks.has_noted_parts(was.looks, look_id, parts[..at])
+
+    @looks.note_page(look_id, part)
+  }
+}
+
+// Judges absent the keys that a look's page covers and leaves out, unless they have newer news.
+fn WantedMap.set_unlisted(edit self, look_id: Int, range: KeyRange<K>, listing: Map<K, V>) {
+  proved require @looks.is_open(look_id)
+  spec was = old self
+  claim @wants_the_same_as(was) and @has_the_same_work_as(was)
+  claim every key: K {
+    if not range.has(key) or was.looks.stamp(key) > look_id {
+      identical(@observed(key), was.observed(key))
+    } else {
+      @sides.is_covered(key) and (listing.has(key) or @observed(key) is :absent)
+    }
+  }
+
+  claim every key: K {
+    if @sides.is_covered(key) != was.sides.is_covered(key) {
+      @sides.is_covered(key)
+        and range.has(key)
+        and (was.looks.stamp(key) <= look_id or was.looks.was_named_last(key))
+    }
+  }
+
+  claim every key: K {
+    if @sides.has_needless_row(key) {
+      was.sides.has_needless_row(key) or (listing.has(key) and was.looks.stamp(key) <= look_id)
+    }
+  }
+
+  // It can change nothing under newer news of a whole range, so it doesn't visit the keys there.
+  parts = @looks.parts_not_covered_after(look_id, range)
+  for at, part in parts {
+    invariant @wants_the_same_as(was) and @has_the_same_work_as(was)
+    invariant every key: K {
+      @has_judged(was, look_id, listing, key, key_range.is_in_any(parts[..at], key))
+    }
+
+    @set_unlisted_part(look_id, part, listing)
+  }
+}
+
+// Does that for a range whose only newer news is of single keys.
+fn WantedMap.set_unlisted_part(edit self, look_id: Int, range: KeyRange<K>, listing: Map<K, V>) {
+  proved require @looks.is_open(look_id)
+  proved require every key: K {
+    if range.has(key) { @looks.stamp(key) <= look_id or @looks.was_named_last(key) }
+  }
+
+  spec was = old self
+  claim @wants_the_same_as(was) and @has_the_same_work_as(was)
+  claim every key: K { @has_judged(was, look_id, listing, key, range.has(key)) }
+
+  named = @looks.keys_named_after(look_id, range)
+  forgotten = named.filter(key => @observed(key) is :unknown)
+  @sides.set_covered(range, true)
+
+  // Now that the keys around them are absent, a key that was forgotten since needs a row to say so,
+  // and one that is known to be absent no longer does.
+  @set_each_observed(forgotten, :unknown)
+  absent = @sides.keys_with_rows(range, key => {
+    if @looks.has_newer_news(look_id, key) {
+      @observed(key) is :absent
+    } else {
+      not listing.has(key)
+    }
+  })
+
+  @set_each_observed(absent, :absent)
+}
+
+// Does what `set_unlisted` does, without visiting the keys that an earlier listing found missing. A
+// small folder can have any number of those, in a subfolder that is gone or is yet to be made.
+fn WantedMap.update_unlisted(edit self, look_id: Int, range: KeyRange<K>, listing: Map<K, V>) {
+  proved require @looks.is_open(look_id)
+  spec was = old self
+  claim @wants_the_same_as(was) and @has_the_same_work_as(was)
+  claim every key: K { @has_judged(was, look_id, listing, key, range.has(key)) }
+
+  parts = @sides.uncovered_parts(range)
+  for at, part in parts {
+    invariant @wants_the_same_as(was) and @has_the_same_work_as(was)
+    invariant every key: K {
+      @has_judged(was, look_id, listing, key, key_range.is_in_any(parts[..at], key))
+    }
+
+    @set_unlisted(look_id, part, listing)
+  }
+
+  gone = @keys_that_may_exist(
+    range,
+    key => not listing.has(key) and not @looks.has_newer_news(look_id, key),
+    key => @looks.end_of_newer_news(look_id, key),
+  )
+
+  @set_each_observed(gone, :absent)
+}
+
+// Returns the keys in a range that have a row, aren't known to be absent, and pass a test.
+// `skip_to` is as for `KeyList.keys_in`.
+fn WantedMap.keys_that_may_exist(
+  self,
+  range: KeyRange<K>,
+  matches: fn(K) -> Bool,
+  skip_to: fn(K) -> Bound<K>,
+) -> List<K> {
+  proved require every from: K, key: K {
+    if key_range.is_in_stretch(key, from, skip_to(from)) { not matches(key) }
+  }
+
+  claim every key in result { range.has(key) and matches(key) }
+  claim every key: K {
+    if range.has(key) and @has_row(key) and @observed(key) is not :absent and matches(key) {
+      result.has(key)
+    }
+  }
+
+  @lists.list(:unknown).keys_in(range, matches, skip_to)
+    + @lists.list(:surplus).keys_in(range, matches, skip_to)
+    + @lists.list(:different).keys_in(range, matches, skip_to)
+    + @lists.list(:settled).keys_in(range, matches, skip_to)
+    + @sides.forgotten.keys_in(range, matches, skip_to)
+}
+
+// Reports the keys that a look's page lists, unless they have newer news.
+fn WantedMap.set_listed(edit self, look_id: Int, listing: Map<K, V>) {
+  proved require @looks.is_open(look_id)
+  spec was = old self
+  claim @wants_the_same_as(was) and @has_the_same_work_as(was)
+  claim every key: K {
+    if listing.get(key) is some(value) and was.looks.stamp(key) <= look_id {
+      identical(@observed(key), :present(value))
+    } else {
+      identical(@observed(key), was.observed(key))
+    }
+  }
+
+  claim every key: K { @sides.is_covered(key) == was.sides.is_covered(key) }
+  claim every key: K {
+    if @sides.has_needless_row(key) { was.sides.has_needless_row(key) }
+  }
+
+  for key, value in listing {
+    invariant @wants_the_same_as(was) and @has_the_same_work_as(was)
+    invariant every other: K {
+      if listing.get(other) is some(listed)
+          and was.looks.stamp(other) <= look_id
+          and not _rest.has(other) {
+        identical(@observed(other), :present(listed))
+      } else {
+        identical(@observed(other), was.observed(other))
+      }
+    }
+
+    if not @looks.has_newer_news(look_id, key) { @set_observed(key, :present(value)) }
+  }
+}
+
+// The claims above are written in these terms.
+
+// Whether a key is as a page has to leave it, before the keys that it lists are set.
+spec fn WantedMap.has_judged(
+  self,
+  was: WantedMap<K, V>,
+  look_id: Int,
+  listing: Map<K, V>,
+  key: K,
+  is_on_page: Bool,
+) -> Bool {
+  is_set = is_on_page and was.looks.stamp(key) <= look_id
+  is_observed_right = if is_set {
+    @sides.is_covered(key) and (listing.has(key) or @observed(key) is :absent)
+  } else {
+    identical(@observed(key), was.observed(key))
+  }
+
+  is_covered_right = @sides.is_covered(key) == was.sides.is_covered(key)
+    or (@sides.is_covered(key) and is_on_page and (is_set or was.looks.was_named_last(key)))
+  is_row_right = was.sides.has_needless_row(key)
+    or not @sides.has_needless_row(key)
+    or (listing.has(key) and was.looks.stamp(key) <= look_id)
+  is_observed_right and is_covered_right and is_row_right
+}

@@ -1,0 +1,48 @@
+// Sets a side of a key, and keeps the status lists and the ready keys in step with it.
+
+part of reconcile
+
+fn WantedMap.set_wanted(edit self, key: K, take wanted: V?) {
+  claim @has_set_wanted(old self, key, old wanted)
+  claim @observes_the_same_as(old self) and @has_the_same_work_as(old self)
+
+  change = @sides.set_wanted(key, wanted)
+  @lists.move(key, change.was, change.now)
+  if not @started.has(key) { update_ready(edit @ready, key, change) }
+}
+
+fn WantedMap.set_observed(edit self, key: K, take observed: Observed<V>) {
+  claim @has_set_observed(old self, key, old observed)
+  claim @wants_the_same_as(old self) and @has_the_same_work_as(old self)
+  claim every other: K {
+    @sides.has_needless_row(other) == (other != key and (old @sides).has_needless_row(other))
+  }
+
+  change = @sides.set_observed(key, observed)
+  @lists.move(key, change.was, change.now)
+  if not @started.has(key) { update_ready(edit @ready, key, change) }
+}
+
+fn WantedMap.set_each_observed(edit self, keys: [K], observed: Observed<V>) {
+  claim every key: K {
+    identical(@observed(key), if keys.has(key) { observed } else { (old self).observed(key) })
+  }
+
+  claim @wants_the_same_as(old self) and @has_the_same_work_as(old self)
+  claim every key: K {
+    @sides.has_needless_row(key) == (not keys.has(key) and (old @sides).has_needless_row(key))
+  }
+
+  claim every key: K { @sides.is_covered(key) == (old @sides).is_covered(key) }
+
+  for key in keys { @set_observed(key, observed) }
+}
+
+fn update_ready<K: Key + Ordered + Copy + Owned>(
+  edit ready: KeyList<K>,
+  key: K,
+  change: Transition,
+) {
+  if is_outstanding(change.was) == is_outstanding(change.now) { return }
+  if is_outstanding(change.now) { ready.add(key) } else { ready.remove(key) }
+}

@@ -70,11 +70,15 @@ pub fn Looks.keys_named_after(self, id: Int, range: KeyRange<K>) -> List<K> {
     if range.has(key) and @was_named_last(key) and @stamp(key) > max(id, 0) { result.has(key) }
   }
 
-  if @news is some(news) { news.keys_named_after(range, id) } else { [] }
+  if @news is some(news) { news.keys_named_after(id, range) } else { [] }
 }
 
 // Returns the parts of a range for which a look has no newer news of a whole range.
-pub fn Looks.parts_not_covered_after(self, id: Int, range: KeyRange<K>) -> List<KeyRange<K>> {
+pub fn Looks.parts_without_newer_range_news(
+  self,
+  id: Int,
+  range: KeyRange<K>,
+) -> List<KeyRange<K>> {
   claim every key: K {
     if range.has(key) and @stamp(key) <= id { is_in_any(result, key) }
   }
@@ -85,16 +89,16 @@ pub fn Looks.parts_not_covered_after(self, id: Int, range: KeyRange<K>) -> List<
     }
   }
 
-  if @news is some(news) { news.parts_not_covered_after(range, id) } else { [range] }
+  if @news is some(news) { news.parts_without_newer_range_news(id, range) } else { [range] }
 }
 
 // Returns the end of a look's newer news of a whole range around a key, or the key if there's none.
-pub fn Looks.end_of_newer_news(self, id: Int, from: K) -> Bound<K> {
+pub fn Looks.end_of_newer_range_news(self, id: Int, from: K) -> Bound<K> {
   claim every key: K {
     if is_in_stretch(key, from, result) { @stamp(key) > id }
   }
 
-  if @news is some(news) { news.end_of_cover_after(from, id) } else { :included(from) }
+  if @news is some(news) { news.end_of_newer_range_news(id, from) } else { :included(from) }
 }
 
 // Notes news of a key, which is newer than every open look.

@@ -26,7 +26,7 @@ pub fn News.new() -> News<K> {
 pub fn News.stamp(self, key: K) -> Int { max(@of_keys.get(key) else 0, @of_ranges.get(key)) }
 
 // Returns the keys in a range that news with a greater stamp has named one by one.
-pub fn News.keys_named_after(self, range: KeyRange<K>, stamp: Int) -> List<K> {
+pub fn News.keys_named_after(self, stamp: Int, range: KeyRange<K>) -> List<K> {
   claim every key: K {
     result.has(key) == (range.has(key) and @is_named_after(key, stamp))
   }
@@ -34,19 +34,23 @@ pub fn News.keys_named_after(self, range: KeyRange<K>, stamp: Int) -> List<K> {
   @of_keys.keys_above(range, stamp)
 }
 
-// Returns the parts of a range that no news of a whole range has covered with a greater stamp.
-pub fn News.parts_not_covered_after(self, range: KeyRange<K>, stamp: Int) -> List<KeyRange<K>> {
+// Returns the parts of a range in which no news of a whole range has a greater stamp.
+pub fn News.parts_without_newer_range_news(
+  self,
+  stamp: Int,
+  range: KeyRange<K>,
+) -> List<KeyRange<K>> {
   claim every key: K {
-    is_in_any(result, key) == (range.has(key) and not @is_covered_after(key, stamp))
+    is_in_any(result, key) == (range.has(key) and not @has_newer_range_news(key, stamp))
   }
 
   @of_ranges.parts_at_most(range, stamp)
 }
 
 // Returns the end of the range with a greater stamp that a key is in, or the key if it's in none.
-pub fn News.end_of_cover_after(self, from: K, stamp: Int) -> Bound<K> {
+pub fn News.end_of_newer_range_news(self, stamp: Int, from: K) -> Bound<K> {
   claim every key: K {
-    if is_in_stretch(key, from, result) { @is_covered_after(key, stamp) }
+    if is_in_stretch(key, from, result) { @has_newer_range_news(key, stamp) }
   }
 
   if @of_ranges.get(from) > stamp { @of_ranges.next_cut(from) } else { :included(from) }
@@ -103,7 +107,7 @@ pub spec fn News.is_named_after(self, key: K, stamp: Int) -> Bool {
   @of_keys.get(key) is some(named) and named > stamp
 }
 
-pub spec fn News.is_covered_after(self, key: K, stamp: Int) -> Bool {
+pub spec fn News.has_newer_range_news(self, key: K, stamp: Int) -> Bool {
   @of_ranges.value_of(key) > stamp
 }
 

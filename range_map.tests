@@ -5,16 +5,16 @@ fn small_ranges() -> List<KeyRange<Int>> {
   bounds.flat_map(low => bounds.map(high => KeyRange { low, high }))
 }
 
-fn set_and_compare(edit coverage: RangeMap<Int, Bool>, range: KeyRange<Int>, is_covered: Bool) {
-  expected = List.filled_by(8, key => if range.has(key) { is_covered } else { coverage.get(key) })
-  coverage.set(range, is_covered)
-  expect List.filled_by(8, key => coverage.get(key)) == expected
+fn set_and_compare(edit listed: RangeMap<Int, Bool>, range: KeyRange<Int>, is_listed: Bool) {
+  expected = List.filled_by(8, key => if range.has(key) { is_listed } else { listed.get(key) })
+  listed.set(range, is_listed)
+  expect List.filled_by(8, key => listed.get(key)) == expected
 
-  states = [coverage.first] + coverage.cuts.values()
+  states = [listed.first] + listed.cuts.values()
   for at in 1..states.size { expect states[at] != states[at - 1] }
 }
 
-test "nothing is covered at first" (key: Int) { expect not RangeMap<Int, Bool>.new(false).get(key) }
+test "nothing is listed at first" (key: Int) { expect not RangeMap<Int, Bool>.new(false).get(key) }
 
 test "any three small ranges set just their own keys, and leave no needless cut" {
   ranges = small_ranges()
@@ -22,12 +22,12 @@ test "any three small ranges set just their own keys, and leave no needless cut"
     var one = RangeMap<Int, Bool>.new(false)
     set_and_compare(edit one, first, true)
     for second in ranges {
-      for is_covered in [true, false] {
+      for is_listed in [true, false] {
         var two = copy one
-        set_and_compare(edit two, second, is_covered)
+        set_and_compare(edit two, second, is_listed)
         for third in ranges {
           var three = copy two
-          set_and_compare(edit three, third, not is_covered)
+          set_and_compare(edit three, third, not is_listed)
         }
       }
     }
@@ -35,13 +35,13 @@ test "any three small ranges set just their own keys, and leave no needless cut"
 }
 
 test "the pages of a listing merge into one range" {
-  var coverage = RangeMap<Int, Bool>.new(false)
+  var listed = RangeMap<Int, Bool>.new(false)
   for page in 0..100 {
-    coverage.set(KeyRange { low: :excluded(page * 10), high: :included(page * 10 + 10) }, true)
+    listed.set(KeyRange { low: :excluded(page * 10), high: :included(page * 10 + 10) }, true)
   }
 
-  expect coverage.cuts.size == 2
-  expect not coverage.get(0) and coverage.get(1000) and not coverage.get(1001)
+  expect listed.cuts.size == 2
+  expect not listed.get(0) and listed.get(1000) and not listed.get(1001)
 }
 
 test "the parts of a range have each key that is within the limit once, and no other" {

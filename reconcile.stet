@@ -80,7 +80,7 @@ pub type WantedMap<K: Key + Ordered + Copy + Owned, V: Equal + Copy + Owned> {
   claim every pub method except [forget] { @forgets_no_key_by_name(old self) }
 
   // A key's row is freed as soon as it has nothing to say. This can't be claimed of every value,
-  // since a listing covers its range first, and frees the rows afterward.
+  // since a listing marks its range as listed first, and frees the rows afterward.
   claim every pub method {
     if (old self).has_no_needless_row() { @has_no_needless_row() }
   }
@@ -340,7 +340,7 @@ pub fn WantedMap.report_listing(edit self, range: KeyRange<K>, listing: Map<K, V
 
   check_inside(range, listing)
   @looks.note_range(range)
-  @sides.set_covered(range, true)
+  @sides.set_range_listed(range, true)
   @set_each_observed(@sides.keys_with_rows(range, key => not listing.has(key)), :absent)
   spec before = self
   prove every key: K {
@@ -357,7 +357,10 @@ pub fn WantedMap.report_listing(edit self, range: KeyRange<K>, listing: Map<K, V
       }
     }
 
-    invariant every other: K { @sides.is_covered(other) == before.sides.is_covered(other) }
+    invariant every other: K {
+      @sides.is_in_listed_range(other) == before.sides.is_in_listed_range(other)
+    }
+
     invariant every other: K {
       if @sides.has_needless_row(other) { before.sides.has_needless_row(other) }
     }
@@ -381,7 +384,7 @@ pub fn WantedMap.forget_range(edit self, range: KeyRange<K>) {
   claim @keeps_only_keys_with_a_status(range)
 
   @looks.note_range(range)
-  @sides.set_covered(range, false)
+  @sides.set_range_listed(range, false)
   @set_each_observed(@sides.keys_with_rows(range, _ => true), :unknown)
 }
 

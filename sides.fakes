@@ -2,5 +2,5 @@
 pub fn row_count<K: Key + Ordered + Copy + Owned>(sides: Sides<K, Int>) -> Size { sides.rows.size }
 
 pub fn cut_count<K: Key + Ordered + Copy + Owned>(sides: Sides<K, Int>) -> Size {
-  range_map.cut_count(sides.coverage)
+  range_map.cut_count(sides.listed_ranges)
 }

@@ -8,12 +8,12 @@ import ./key_range { KeyRange, is_in_any, keys_in }
 
 data Row<V> { wanted: V?, observed: Observed<V> }
 
-// A key without a row isn't wanted, and is absent if it's covered and unknown if it isn't. Any
-// other key has a row.
+// A key without a row isn't wanted. It's absent if it's in a listed range, and unknown if it isn't.
+// Any other key has a row.
 pub type Sides<K: Key + Ordered + Copy + Owned, V: Equal + Copy + Owned> {
   rows: SortedMap<K, Row<V>>,
   // What has been listed completely, so that a key which is first wanted later is absent too.
-  coverage: RangeMap<K, Bool>,
+  listed_ranges: RangeMap<K, Bool>,
   // The keys whose row only says that they're unknown. They're in no status list.
   pub readonly forgotten: KeyList<K>,
 }
@@ -30,7 +30,7 @@ pub fn Sides.new() -> Sides<K, V> {
     result.wanted(key) is none and result.observed(key) is :unknown and not result.has_row(key)
   }
 
-  Sides { rows: SortedMap.new(), coverage: RangeMap.new(false), forgotten: KeyList.new() }
+  Sides { rows: SortedMap.new(), listed_ranges: RangeMap.new(false), forgotten: KeyList.new() }
 }
 
 pub fn Sides.wanted(self, key: K) -> V? { (try @rows.get(key)).wanted }
@@ -47,13 +47,13 @@ pub fn Sides.status(self, key: K) -> Status? {
 
 pub spec fn Sides.has_row(self, key: K) -> Bool { @rows.value_of(key) is not none }
 
-pub spec fn Sides.is_covered(self, key: K) -> Bool { @coverage.value_of(key) }
+pub spec fn Sides.is_in_listed_range(self, key: K) -> Bool { @listed_ranges.value_of(key) }
 
 // Whether a key has a row that says nothing more than having none would.
 pub spec fn Sides.has_needless_row(self, key: K) -> Bool {
   @rows.value_of(key) is some(row)
     and row.wanted is none
-    and if @is_covered(key) { row.observed is :absent } else { row.observed is :unknown }
+    and if @is_in_listed_range(key) { row.observed is :absent } else { row.observed is :unknown }
 }
 
 pub fn Sides.set_wanted(edit self, key: K, take wanted: V?) -> Transition {
@@ -114,10 +114,10 @@ pub fn Sides.set_observed(edit self, key: K, take observed: Observed<V>) -> Tran
 
 // Sets whether the keys in a range that have no row are absent or unknown. They have no status
 // either way. The caller then sets the observed side of those that have one.
-pub fn Sides.set_covered(edit self, range: KeyRange<K>, is_covered: Bool) {
+pub fn Sides.set_range_listed(edit self, range: KeyRange<K>, is_listed: Bool) {
   claim every key: K {
     if range.has(key) and not @has_row(key) {
-      if is_covered { @observed(key) is :absent } else { @observed(key) is :unknown }
+      if is_listed { @observed(key) is :absent } else { @observed(key) is :unknown }
     } else {
       identical(@observed(key), (old self).observed(key))
     }
@@ -129,7 +129,7 @@ pub fn Sides.set_covered(edit self, range: KeyRange<K>, is_covered: Bool) {
     range.has(key) or @has_needless_row(key) == (old self).has_needless_row(key)
   }
 
-  @coverage.set(range, is_covered)
+  @listed_ranges.set(range, is_listed)
 }
 
 // Returns the keys in a range that have a row, and pass a test.
@@ -142,17 +142,17 @@ pub fn Sides.keys_with_rows(self, range: KeyRange<K>, matches: fn(K) -> Bool) ->
   keys_in(@rows, range, matches)
 }
 
-// Returns the parts of a range that haven't been listed.
-pub fn Sides.uncovered_parts(self, range: KeyRange<K>) -> List<KeyRange<K>> {
+// Returns the parts of a range that were never listed, or were given to `forget_range` since.
+pub fn Sides.parts_outside_listed_ranges(self, range: KeyRange<K>) -> List<KeyRange<K>> {
   claim every key: K {
-    is_in_any(result, key) == (range.has(key) and not @is_covered(key))
+    is_in_any(result, key) == (range.has(key) and not @is_in_listed_range(key))
   }
 
-  @coverage.parts_at_most(range, false)
+  @listed_ranges.parts_at_most(range, false)
 }
 
 fn Sides.observed_without_row(self, key: K) -> Observed<V> {
-  if @coverage.get(key) { :absent } else { :unknown }
+  if @listed_ranges.get(key) { :absent } else { :unknown }
 }
 
 fn Row.status<V: Equal>(self) -> Status? { compare(@wanted, @observed) }

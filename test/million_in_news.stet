@@ -1,5 +1,5 @@
-// Gives a look's page of a small folder a thousand times, above a million keys that one piece of
-// newer news has covered. If each page visited those keys, this would take minutes.
+// Gives a look's page of a small folder a thousand times, above a million keys under one piece of
+// newer news. If each page visited those keys, this would take minutes.
 
 import reconcile { KeyRange, Status, WantedMap, report_folder_page, with_prefix }
 

@@ -72,13 +72,13 @@ fn WantedMap.set_unlisted(edit self, look_id: Int, range: KeyRange<K>, listing: 
     if not range.has(key) or was.looks.stamp(key) > look_id {
       identical(@observed(key), was.observed(key))
     } else {
-      @sides.is_covered(key) and (listing.has(key) or @observed(key) is :absent)
+      @sides.is_in_listed_range(key) and (listing.has(key) or @observed(key) is :absent)
     }
   }
 
   claim every key: K {
-    if @sides.is_covered(key) != was.sides.is_covered(key) {
-      @sides.is_covered(key)
+    if @sides.is_in_listed_range(key) != was.sides.is_in_listed_range(key) {
+      @sides.is_in_listed_range(key)
         and range.has(key)
         and (was.looks.stamp(key) <= look_id or was.looks.was_named_last(key))
     }
@@ -91,7 +91,7 @@ fn WantedMap.set_unlisted(edit self, look_id: Int, range: KeyRange<K>, listing: 
   }
 
   // It can change nothing under newer news of a whole range, so it doesn't visit the keys there.
-  parts = @looks.parts_not_covered_after(look_id, range)
+  parts = @looks.parts_without_newer_range_news(look_id, range)
   for at, part in parts {
     invariant @wants_the_same_as(was) and @has_the_same_work_as(was)
     invariant every key: K {
@@ -115,7 +115,7 @@ fn WantedMap.set_unlisted_part(edit self, look_id: Int, range: KeyRange<K>, list
 
   named = @looks.keys_named_after(look_id, range)
   forgotten = named.filter(key => @observed(key) is :unknown)
-  @sides.set_covered(range, true)
+  @sides.set_range_listed(range, true)
 
   // Now that the keys around them are absent, a key that was forgotten since needs a row to say so,
   // and one that is known to be absent no longer does.
@@ -139,7 +139,7 @@ fn WantedMap.update_unlisted(edit self, look_id: Int, range: KeyRange<K>, listin
   claim @wants_the_same_as(was) and @has_the_same_work_as(was)
   claim every key: K { @has_judged(was, look_id, listing, key, range.has(key)) }
 
-  parts = @sides.uncovered_parts(range)
+  parts = @sides.parts_outside_listed_ranges(range)
   for at, part in parts {
     invariant @wants_the_same_as(was) and @has_the_same_work_as(was)
     invariant every key: K {
@@ -152,14 +152,14 @@ fn WantedMap.update_unlisted(edit self, look_id: Int, range: KeyRange<K>, listin
   gone = @keys_that_may_exist(
     range,
     key => not listing.has(key) and not @looks.has_newer_news(look_id, key),
-    key => @looks.end_of_newer_news(look_id, key),
+    key => @looks.end_of_newer_range_news(look_id, key),
   )
 
   @set_each_observed(gone, :absent)
 }
 
 // Returns the keys in a range that have a row, aren't known to be absent, and pass a test.
-// `skip_to` is as for `KeyList.keys_in`.
+// `skip_to` is as for `KeyList.search_with_skips`.
 fn WantedMap.keys_that_may_exist(
   self,
   range: KeyRange<K>,
@@ -177,11 +177,11 @@ fn WantedMap.keys_that_may_exist(
     }
   }
 
-  @lists.list(:unknown).keys_in(range, matches, skip_to)
-    + @lists.list(:surplus).keys_in(range, matches, skip_to)
-    + @lists.list(:different).keys_in(range, matches, skip_to)
-    + @lists.list(:settled).keys_in(range, matches, skip_to)
-    + @sides.forgotten.keys_in(range, matches, skip_to)
+  @lists.list(:unknown).search_with_skips(range, matches, skip_to)
+    + @lists.list(:surplus).search_with_skips(range, matches, skip_to)
+    + @lists.list(:different).search_with_skips(range, matches, skip_to)
+    + @lists.list(:settled).search_with_skips(range, matches, skip_to)
+    + @sides.forgotten.search_with_skips(range, matches, skip_to)
 }
 
 // Reports the keys that a look's page lists, unless they have newer news.
@@ -197,7 +197,10 @@ fn WantedMap.set_listed(edit self, look_id: Int, listing: Map<K, V>) {
     }
   }
 
-  claim every key: K { @sides.is_covered(key) == was.sides.is_covered(key) }
+  claim every key: K {
+    @sides.is_in_listed_range(key) == was.sides.is_in_listed_range(key)
+  }
+
   claim every key: K {
     if @sides.has_needless_row(key) { was.sides.has_needless_row(key) }
   }
@@ -231,15 +234,15 @@ spec fn WantedMap.has_judged(
 ) -> Bool {
   is_set = is_on_page and was.looks.stamp(key) <= look_id
   is_observed_right = if is_set {
-    @sides.is_covered(key) and (listing.has(key) or @observed(key) is :absent)
+    @sides.is_in_listed_range(key) and (listing.has(key) or @observed(key) is :absent)
   } else {
     identical(@observed(key), was.observed(key))
   }
 
-  is_covered_right = @sides.is_covered(key) == was.sides.is_covered(key)
-    or (@sides.is_covered(key) and is_on_page and (is_set or was.looks.was_named_last(key)))
+  is_range_right = @sides.is_in_listed_range(key) == was.sides.is_in_listed_range(key)
+    or (@sides.is_in_listed_range(key) and is_on_page and (is_set or was.looks.was_named_last(key)))
   is_row_right = was.sides.has_needless_row(key)
     or not @sides.has_needless_row(key)
     or (listing.has(key) and was.looks.stamp(key) <= look_id)
-  is_observed_right and is_covered_right and is_row_right
+  is_observed_right and is_range_right and is_row_right
 }

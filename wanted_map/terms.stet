@@ -58,7 +58,11 @@ pub spec fn WantedMap.has_row(self, key: K) -> Bool { @sides.has_row(key) }
 
 // Whether a single report has set a key apart from the range around it.
 pub spec fn WantedMap.is_singled_out(self, key: K) -> Bool {
-  if @sides.is_covered(key) { @observed(key) is :unknown } else { @observed(key) is :absent }
+  if @sides.is_in_listed_range(key) {
+    @observed(key) is :unknown
+  } else {
+    @observed(key) is :absent
+  }
 }
 
 pub spec fn WantedMap.has_no_needless_row(self) -> Bool {

@@ -33,7 +33,9 @@ fn WantedMap.set_each_observed(edit self, keys: [K], observed: Observed<V>) {
     @sides.has_needless_row(key) == (not keys.has(key) and (old @sides).has_needless_row(key))
   }
 
-  claim every key: K { @sides.is_covered(key) == (old @sides).is_covered(key) }
+  claim every key: K {
+    @sides.is_in_listed_range(key) == (old @sides).is_in_listed_range(key)
+  }
 
   for key in keys { @set_observed(key, observed) }
 }

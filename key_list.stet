@@ -38,6 +38,7 @@ pub fn KeyList.remove(edit self, key: K) {
 
 // Returns the keys that are in a range, and pass a test. Given a key, `skip_to` returns the end of
 // a stretch after it in which none passes. At most `misses_per_skip` of those keys are visited.
+// It can't be `pub`, or its `proved require` would have to be proved in every caller's release.
 internal fn KeyList.search_with_skips(
   self,
   range: KeyRange<K>,

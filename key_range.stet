@@ -73,6 +73,7 @@ pub fn with_prefix(prefix: Str) -> KeyRange<Text> {
 }
 
 // Returns the keys of a sorted map that are in a range, and pass a test.
+// It can't be `pub`, or its `proved require` would have to be proved in every caller's release.
 internal fn keys_in<K: Key + Ordered + Copy + Owned, V>(
   map: SortedMap<K, V>,
   range: KeyRange<K>,
@@ -100,6 +101,8 @@ internal fn keys_in<K: Key + Ordered + Copy + Owned, V>(
   keys
 }
 
+// Returns the entries of a sorted map that are in a range, in ascending order.
+// It can't be `pub`, or its `proved require` would have to be proved in every caller's release.
 internal fn entries_in<K: Key + Ordered + Copy + Owned, V>(
   map: SortedMap<K, V>,
   range: KeyRange<K>,

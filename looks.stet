@@ -134,6 +134,7 @@ pub fn Looks.note_range(edit self, range: KeyRange<K>) {
 }
 
 // Notes a page of an open look, which is news only to the looks that were opened before that one.
+// It can't be `pub`, or its `proved require` would have to be proved in every caller's release.
 internal fn Looks.note_page(edit self, id: Int, range: KeyRange<K>) {
   proved require @is_open(id)
   claim @has_the_same_looks_as(old self)

@@ -56,6 +56,8 @@ pub fn News.end_of_newer_range_news(self, stamp: Int, from: K) -> Bound<K> {
   if @of_ranges.get(from) > stamp { @of_ranges.next_cut(from) } else { :included(from) }
 }
 
+// Notes news of one key, unless it has newer news.
+// It can't be `pub`, or its `proved require` would have to be proved in every caller's release.
 internal fn News.note_key(edit self, key: K, stamp: Int) {
   proved require stamp >= 0
   claim every other: K {

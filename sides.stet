@@ -68,20 +68,7 @@ pub fn Sides.set_wanted(edit self, key: K, take wanted: V?) -> Transition {
     @has_needless_row(other) == (other != key and (old self).has_needless_row(other))
   }
 
-  implied = @observed_without_row(key)
-  edit row = @rows.get_or_insert(key, Row { wanted: none, observed: implied })
-  was = row.status()
-  if row.is_forgotten() { @forgotten.remove(key) }
-  row.wanted = wanted
-  now = row.status()
-  prove has_only_set_row(@rows, old @rows, key, row)  // The search is far shorter with this.
-  if row.wanted is none and row.observed == implied {
-    _ = @rows.remove(key)
-  } else if row.is_forgotten() {
-    @forgotten.add(key)
-  }
-
-  Transition { was, now }
+  @edit_row(key, row => row.wanted = wanted)
 }
 
 pub fn Sides.set_observed(edit self, key: K, take observed: Observed<V>) -> Transition {
@@ -96,20 +83,7 @@ pub fn Sides.set_observed(edit self, key: K, take observed: Observed<V>) -> Tran
     @has_needless_row(other) == (other != key and (old self).has_needless_row(other))
   }
 
-  implied = @observed_without_row(key)
-  edit row = @rows.get_or_insert(key, Row { wanted: none, observed: implied })
-  was = row.status()
-  if row.is_forgotten() { @forgotten.remove(key) }
-  row.observed = observed
-  now = row.status()
-  prove has_only_set_row(@rows, old @rows, key, row)  // The search is far shorter with this.
-  if row.wanted is none and row.observed == implied {
-    _ = @rows.remove(key)
-  } else if row.is_forgotten() {
-    @forgotten.add(key)
-  }
-
-  Transition { was, now }
+  @edit_row(key, row => row.observed = observed)
 }
 
 // Sets whether the keys in a range that have no row are absent or unknown. They have no status
@@ -149,6 +123,25 @@ pub fn Sides.parts_outside_listed_ranges(self, range: KeyRange<K>) -> List<KeyRa
   }
 
   @listed_ranges.parts_at_most(range, false)
+}
+
+// Makes a key's row if it has none, changes it, and frees it if it then has nothing to say. It
+// keeps `forgotten` in step.
+inline fn Sides.edit_row(edit self, key: K, change: fn(edit Row<V>)) -> Transition {
+  implied = @observed_without_row(key)
+  edit row = @rows.get_or_insert(key, Row { wanted: none, observed: implied })
+  was = row.status()
+  if row.is_forgotten() { @forgotten.remove(key) }
+  change(edit row)
+  now = row.status()
+  prove has_only_set_row(@rows, old @rows, key, row)  // The search is far shorter with this.
+  if row.wanted is none and row.observed == implied {
+    _ = @rows.remove(key)
+  } else if row.is_forgotten() {
+    @forgotten.add(key)
+  }
+
+  Transition { was, now }
 }
 
 fn Sides.observed_without_row(self, key: K) -> Observed<V> {

@@ -7,8 +7,7 @@ fn WantedMap.set_wanted(edit self, key: K, take wanted: V?) {
   claim @observes_the_same_as(old self) and @has_the_same_work_as(old self)
 
   change = @sides.set_wanted(key, wanted)
-  @lists.move(key, change.was, change.now)
-  if not @started.has(key) { update_ready(edit @ready, key, change) }
+  update_lists(edit @lists, edit @ready, @started, key, change)
 }
 
 fn WantedMap.set_observed(edit self, key: K, take observed: Observed<V>) {
@@ -19,8 +18,7 @@ fn WantedMap.set_observed(edit self, key: K, take observed: Observed<V>) {
   }
 
   change = @sides.set_observed(key, observed)
-  @lists.move(key, change.was, change.now)
-  if not @started.has(key) { update_ready(edit @ready, key, change) }
+  update_lists(edit @lists, edit @ready, @started, key, change)
 }
 
 fn WantedMap.set_each_observed(edit self, keys: [K], observed: Observed<V>) {
@@ -40,11 +38,16 @@ fn WantedMap.set_each_observed(edit self, keys: [K], observed: Observed<V>) {
   for key in keys { @set_observed(key, observed) }
 }
 
-fn update_ready<K: Key + Ordered + Copy + Owned>(
+// Moves a key to the lists that its status now calls for. It takes the map's fields and not the
+// map, whose claims don't hold until it's done.
+inline fn update_lists<K: Key + Ordered + Copy + Owned, V: Equal + Copy + Owned>(
+  edit lists: StatusLists<K>,
   edit ready: KeyList<K>,
+  started: SortedMap<K, Work<K, V>>,
   key: K,
   change: Transition,
 ) {
-  if is_outstanding(change.was) == is_outstanding(change.now) { return }
+  lists.move(key, change.was, change.now)
+  if is_outstanding(change.was) == is_outstanding(change.now) or started.has(key) { return }
   if is_outstanding(change.now) { ready.add(key) } else { ready.remove(key) }
 }

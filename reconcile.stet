@@ -515,8 +515,8 @@ pub fn WantedMap.report_page(edit self, look: Look<K>, range: KeyRange<K>, listi
   @check_open(look)
   covered = key_range.overlap(look.range, range)
   check_inside(covered, listing)
-  @set_unlisted(look.id, covered, listing)
-  @set_listed(look.id, listing)
+  @judge_absent_by_rows(look.id, covered, listing)
+  @set_present(look.id, listing)
   @looks.note_page(look.id, covered)
 }
 
@@ -631,5 +631,5 @@ pub fn report_folder_page<V: Equal + Copy + Owned>(
   map.check_open(look)
   if not folders.is_one_folder(folder, files, subfolders) { fail NotOneFolder {} }
   check_inside(look.range, files)
-  map.set_parts(look.id, folders.covered_parts(look.range, folder, subfolders), files)
+  map.set_folder_listing(look.id, folders.covered_parts(look.range, folder, subfolders), files)
 }

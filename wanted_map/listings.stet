@@ -24,12 +24,12 @@ fn WantedMap.report_parts(edit self, parts: [KeyRange<K>], listing: Map<K, V>) {
   claim @has_only_taken_a_listing(old self)
 
   look_id = @looks.open(KeyRange {})
-  @set_parts(look_id, parts, listing)
+  @set_folder_listing(look_id, parts, listing)
   @looks.close(look_id)
 }
 
-// Takes a look's page that covers several ranges.
-fn WantedMap.set_parts(edit self, look_id: Int, parts: [KeyRange<K>], listing: Map<K, V>) {
+// Sets the keys of a folder's listing, which covers the parts between its subfolders.
+fn WantedMap.set_folder_listing(edit self, look_id: Int, parts: [KeyRange<K>], listing: Map<K, V>) {
   proved require @looks.is_open(look_id)
   proved require every key, _ in listing { key_range.is_in_any(parts, key) }
   spec was = old self
@@ -52,10 +52,10 @@ fn WantedMap.set_parts(edit self, look_id: Int, parts: [KeyRange<K>], listing: M
       @has_judged(was, look_id, listing, key, key_range.is_in_any(parts[..at], key))
     }
 
-    @update_unlisted(look_id, part, listing)
+    @judge_absent_by_lists(look_id, part, listing)
   }
 
-  @set_listed(look_id, listing)
+  @set_present(look_id, listing)
   for at, part in parts {
     invariant @looks.has_noted_parts(was.looks, look_id, parts[..at])
 
@@ -63,129 +63,8 @@ fn WantedMap.set_parts(edit self, look_id: Int, parts: [KeyRange<K>], listing: M
   }
 }
 
-// Judges absent the keys that a look's page covers and leaves out, unless they have newer news.
-fn WantedMap.set_unlisted(edit self, look_id: Int, range: KeyRange<K>, listing: Map<K, V>) {
-  proved require @looks.is_open(look_id)
-  spec was = old self
-  claim @wants_the_same_as(was) and @has_the_same_work_as(was)
-  claim every key: K {
-    if not range.has(key) or was.looks.stamp(key) > look_id {
-      identical(@observed(key), was.observed(key))
-    } else {
-      @sides.is_in_listed_range(key) and (listing.has(key) or @observed(key) is :absent)
-    }
-  }
-
-  claim every key: K {
-    if @sides.is_in_listed_range(key) != was.sides.is_in_listed_range(key) {
-      @sides.is_in_listed_range(key)
-        and range.has(key)
-        and (was.looks.stamp(key) <= look_id or was.looks.was_named_last(key))
-    }
-  }
-
-  claim every key: K {
-    if @sides.has_needless_row(key) {
-      was.sides.has_needless_row(key) or (listing.has(key) and was.looks.stamp(key) <= look_id)
-    }
-  }
-
-  // It can change nothing under newer news of a whole range, so it doesn't visit the keys there.
-  parts = @looks.parts_without_newer_range_news(look_id, range)
-  for at, part in parts {
-    invariant @wants_the_same_as(was) and @has_the_same_work_as(was)
-    invariant every key: K {
-      @has_judged(was, look_id, listing, key, key_range.is_in_any(parts[..at], key))
-    }
-
-    @set_unlisted_part(look_id, part, listing)
-  }
-}
-
-// Does that for a range whose only newer news is of single keys.
-fn WantedMap.set_unlisted_part(edit self, look_id: Int, range: KeyRange<K>, listing: Map<K, V>) {
-  proved require @looks.is_open(look_id)
-  proved require every key: K {
-    if range.has(key) { @looks.stamp(key) <= look_id or @looks.was_named_last(key) }
-  }
-
-  spec was = old self
-  claim @wants_the_same_as(was) and @has_the_same_work_as(was)
-  claim every key: K { @has_judged(was, look_id, listing, key, range.has(key)) }
-
-  named = @looks.keys_named_after(look_id, range)
-  forgotten = named.filter(key => @observed(key) is :unknown)
-  @sides.set_range_listed(range, true)
-
-  // Now that the keys around them are absent, a key that was forgotten since needs a row to say so,
-  // and one that is known to be absent no longer does.
-  @set_each_observed(forgotten, :unknown)
-  absent = @sides.keys_with_rows(range, key => {
-    if @looks.has_newer_news(look_id, key) {
-      @observed(key) is :absent
-    } else {
-      not listing.has(key)
-    }
-  })
-
-  @set_each_observed(absent, :absent)
-}
-
-// Does what `set_unlisted` does, without visiting the keys that an earlier listing found missing. A
-// small folder can have any number of those, in a subfolder that is gone or is yet to be made.
-fn WantedMap.update_unlisted(edit self, look_id: Int, range: KeyRange<K>, listing: Map<K, V>) {
-  proved require @looks.is_open(look_id)
-  spec was = old self
-  claim @wants_the_same_as(was) and @has_the_same_work_as(was)
-  claim every key: K { @has_judged(was, look_id, listing, key, range.has(key)) }
-
-  parts = @sides.parts_outside_listed_ranges(range)
-  for at, part in parts {
-    invariant @wants_the_same_as(was) and @has_the_same_work_as(was)
-    invariant every key: K {
-      @has_judged(was, look_id, listing, key, key_range.is_in_any(parts[..at], key))
-    }
-
-    @set_unlisted(look_id, part, listing)
-  }
-
-  gone = @keys_that_may_exist(
-    range,
-    key => not listing.has(key) and not @looks.has_newer_news(look_id, key),
-    key => @looks.end_of_newer_range_news(look_id, key),
-  )
-
-  @set_each_observed(gone, :absent)
-}
-
-// Returns the keys in a range that have a row, aren't known to be absent, and pass a test.
-// `skip_to` is as for `KeyList.search_with_skips`.
-fn WantedMap.keys_that_may_exist(
-  self,
-  range: KeyRange<K>,
-  matches: fn(K) -> Bool,
-  skip_to: fn(K) -> Bound<K>,
-) -> List<K> {
-  proved require every from: K, key: K {
-    if key_range.is_in_stretch(key, from, skip_to(from)) { not matches(key) }
-  }
-
-  claim every key in result { range.has(key) and matches(key) }
-  claim every key: K {
-    if range.has(key) and @has_row(key) and @observed(key) is not :absent and matches(key) {
-      result.has(key)
-    }
-  }
-
-  @lists.list(:unknown).search_with_skips(range, matches, skip_to)
-    + @lists.list(:surplus).search_with_skips(range, matches, skip_to)
-    + @lists.list(:different).search_with_skips(range, matches, skip_to)
-    + @lists.list(:settled).search_with_skips(range, matches, skip_to)
-    + @sides.forgotten.search_with_skips(range, matches, skip_to)
-}
-
-// Reports the keys that a look's page lists, unless they have newer news.
-fn WantedMap.set_listed(edit self, look_id: Int, listing: Map<K, V>) {
+// Makes the keys in a listing present, unless they have newer news.
+fn WantedMap.set_present(edit self, look_id: Int, listing: Map<K, V>) {
   proved require @looks.is_open(look_id)
   spec was = old self
   claim @wants_the_same_as(was) and @has_the_same_work_as(was)
@@ -219,6 +98,119 @@ fn WantedMap.set_listed(edit self, look_id: Int, listing: Map<K, V>) {
 
     if not @looks.has_newer_news(look_id, key) { @set_observed(key, :present(value)) }
   }
+}
+
+// Judges absent the keys in a range that a listing leaves out, unless they have newer news. It goes
+// through the rows in the range, so it visits even the keys that are absent already.
+fn WantedMap.judge_absent_by_rows(edit self, look_id: Int, range: KeyRange<K>, listing: Map<K, V>) {
+  proved require @looks.is_open(look_id)
+  spec was = old self
+  claim @wants_the_same_as(was) and @has_the_same_work_as(was)
+  claim every key: K { @has_judged(was, look_id, listing, key, range.has(key)) }
+
+  // It can change nothing under newer news of a whole range, so it doesn't visit the keys there.
+  parts = @looks.parts_without_newer_range_news(look_id, range)
+  for at, part in parts {
+    invariant @wants_the_same_as(was) and @has_the_same_work_as(was)
+    invariant every key: K {
+      @has_judged(was, look_id, listing, key, key_range.is_in_any(parts[..at], key))
+    }
+
+    @judge_part_by_rows(look_id, part, listing)
+  }
+}
+
+// Makes a range a listed one, and judges absent its keys that a listing leaves out. Its only newer
+// news has to be of single keys, which stay as they are.
+fn WantedMap.judge_part_by_rows(edit self, look_id: Int, range: KeyRange<K>, listing: Map<K, V>) {
+  proved require @looks.is_open(look_id)
+  proved require every key: K {
+    if range.has(key) { @looks.stamp(key) <= look_id or @looks.was_named_last(key) }
+  }
+
+  spec was = old self
+  claim @wants_the_same_as(was) and @has_the_same_work_as(was)
+  claim every key: K { @has_judged(was, look_id, listing, key, range.has(key)) }
+
+  named = @looks.keys_named_after(look_id, range)
+  forgotten = named.filter(key => @observed(key) is :unknown)
+  @sides.set_range_listed(range, true)
+
+  // Now that the keys around them are absent, a key that was forgotten since needs a row to say so,
+  // and one that is known to be absent no longer does.
+  @set_each_observed(forgotten, :unknown)
+  absent = @sides.keys_with_rows(range, key => {
+    if @looks.has_newer_news(look_id, key) {
+      @observed(key) is :absent
+    } else {
+      not listing.has(key)
+    }
+  })
+
+  @set_each_observed(absent, :absent)
+}
+
+// Judges absent the keys in a range that a listing leaves out, unless they have newer news. Where
+// the range was listed before, it goes through the status lists, and so never visits a missing key.
+//
+// This second way is only here for speed. A small folder can cover any number of missing keys, in a
+// subfolder that is gone or is yet to be made. A range's listing doesn't use it, since it takes a
+// search of five lists where the rows take one.
+fn WantedMap.judge_absent_by_lists(
+  edit self,
+  look_id: Int,
+  range: KeyRange<K>,
+  listing: Map<K, V>,
+) {
+  proved require @looks.is_open(look_id)
+  spec was = old self
+  claim @wants_the_same_as(was) and @has_the_same_work_as(was)
+  claim every key: K { @has_judged(was, look_id, listing, key, range.has(key)) }
+
+  // Only where nothing was listed yet can a key without a row become absent.
+  parts = @sides.parts_outside_listed_ranges(range)
+  for at, part in parts {
+    invariant @wants_the_same_as(was) and @has_the_same_work_as(was)
+    invariant every key: K {
+      @has_judged(was, look_id, listing, key, key_range.is_in_any(parts[..at], key))
+    }
+
+    @judge_absent_by_rows(look_id, part, listing)
+  }
+
+  gone = @keys_that_may_exist(
+    range,
+    key => not listing.has(key) and not @looks.has_newer_news(look_id, key),
+    key => @looks.end_of_newer_range_news(look_id, key),
+  )
+
+  @set_each_observed(gone, :absent)
+}
+
+// Returns the keys in a range that have a row, aren't known to be absent, and pass a test.
+// Given a key, `skip_to` returns the end of a stretch after it in which none passes.
+fn WantedMap.keys_that_may_exist(
+  self,
+  range: KeyRange<K>,
+  matches: fn(K) -> Bool,
+  skip_to: fn(K) -> Bound<K>,
+) -> List<K> {
+  proved require every from: K, key: K {
+    if key_range.is_in_stretch(key, from, skip_to(from)) { not matches(key) }
+  }
+
+  claim every key in result { range.has(key) and matches(key) }
+  claim every key: K {
+    if range.has(key) and @has_row(key) and @observed(key) is not :absent and matches(key) {
+      result.has(key)
+    }
+  }
+
+  @lists.list(:unknown).search_with_skips(range, matches, skip_to)
+    + @lists.list(:surplus).search_with_skips(range, matches, skip_to)
+    + @lists.list(:different).search_with_skips(range, matches, skip_to)
+    + @lists.list(:settled).search_with_skips(range, matches, skip_to)
+    + @sides.forgotten.search_with_skips(range, matches, skip_to)
 }
 
 // The claims above are written in these terms.

@@ -24,6 +24,16 @@ pub fn Looks.new() -> Looks<K> {
   Looks { ranges: SortedMap.new(), next_id: 0, news: none }
 }
 
+// Returns the stamp of news that comes now. It's greater than any look's id, and no news is newer.
+pub fn Looks.now(self) -> Int { @next_id }
+
+// Uses up an id, and returns it.
+pub fn Looks.take_id(edit self) -> Int {
+  id = @next_id
+  @next_id += 1
+  id
+}
+
 // Returns the new look's id.
 pub fn Looks.open(edit self, range: KeyRange<K>) -> Int {
   claim result == old @next_id and @next_id == result + 1
@@ -32,8 +42,7 @@ pub fn Looks.open(edit self, range: KeyRange<K>) -> Int {
     @stamp(key) == (old self).stamp(key) and @was_named_last(key) == (old self).was_named_last(key)
   }
 
-  id = @next_id
-  @next_id += 1
+  id = @take_id()
   _ = @ranges.put(id, range)
   if @news is none { @news = Box.of(News<K>.new()) }
   id
@@ -57,48 +66,49 @@ pub fn Looks.close(edit self, id: Int) {
   }
 }
 
-pub fn Looks.has_newer_news(self, id: Int, key: K) -> Bool {
-  claim if @is_open(id) { result == (@stamp(key) > id) }
+// Whether a key has news that is newer than a moment, which is a look's id or `now()`.
+pub fn Looks.has_newer_news(self, as_of: Int, key: K) -> Bool {
+  claim if as_of >= 0 { result == (@stamp(key) > as_of) }
 
-  @news is some(news) and news.stamp(key) > id
+  @news is some(news) and as_of < @now() and news.stamp(key) > as_of
 }
 
-// Returns the keys in a range that news which is newer than a look has named one by one.
-pub fn Looks.keys_named_after(self, id: Int, range: KeyRange<K>) -> List<K> {
-  claim every key in result { range.has(key) and @stamp(key) > id }
+// Returns the keys in a range that news which is newer than a moment has named one by one.
+pub fn Looks.keys_named_after(self, as_of: Int, range: KeyRange<K>) -> List<K> {
+  claim every key in result { range.has(key) and @stamp(key) > as_of }
   claim every key: K {
-    if range.has(key) and @was_named_last(key) and @stamp(key) > max(id, 0) { result.has(key) }
+    if range.has(key) and @was_named_last(key) and @stamp(key) > max(as_of, 0) { result.has(key) }
   }
 
-  if @news is some(news) { news.keys_named_after(id, range) } else { [] }
+  if @news is some(news) and as_of < @now() { news.keys_named_after(as_of, range) } else { [] }
 }
 
-// Returns the parts of a range for which a look has no newer news of a whole range.
+// Returns the parts of a range in which no news of a whole range is newer than a moment.
 pub fn Looks.parts_without_newer_range_news(
   self,
-  id: Int,
+  as_of: Int,
   range: KeyRange<K>,
 ) -> List<KeyRange<K>> {
   claim every key: K {
-    if range.has(key) and @stamp(key) <= id { is_in_any(result, key) }
+    if range.has(key) and @stamp(key) <= as_of { is_in_any(result, key) }
   }
 
   claim every key: K {
     if is_in_any(result, key) {
-      range.has(key) and (@stamp(key) <= max(id, 0) or @was_named_last(key))
+      range.has(key) and (@stamp(key) <= max(as_of, 0) or @was_named_last(key))
     }
   }
 
-  if @news is some(news) { news.parts_without_newer_range_news(id, range) } else { [range] }
+  if @news is some(news) { news.parts_without_newer_range_news(as_of, range) } else { [range] }
 }
 
-// Returns the end of a look's newer news of a whole range around a key, or the key if there's none.
-pub fn Looks.end_of_newer_range_news(self, id: Int, from: K) -> Bound<K> {
+// Returns the end of the newer news of a whole range around a key, or the key if there's none.
+pub fn Looks.end_of_newer_range_news(self, as_of: Int, from: K) -> Bound<K> {
   claim every key: K {
-    if is_in_stretch(key, from, result) { @stamp(key) > id }
+    if is_in_stretch(key, from, result) { @stamp(key) > as_of }
   }
 
-  if @news is some(news) { news.end_of_newer_range_news(id, from) } else { :included(from) }
+  if @news is some(news) { news.end_of_newer_range_news(as_of, from) } else { :included(from) }
 }
 
 // Notes news of a key, which is newer than every open look.
@@ -133,14 +143,14 @@ pub fn Looks.note_range(edit self, range: KeyRange<K>) {
   if edit @news is some(news) { news.note_range(range, @next_id) }
 }
 
-// Notes a page of an open look, which is news only to the looks that were opened before that one.
+// Notes a listing, which is news only to the looks that were opened before its moment.
 // It can't be `pub`, or its `proved require` would have to be proved in every caller's release.
-internal fn Looks.note_page(edit self, id: Int, range: KeyRange<K>) {
-  proved require @is_open(id)
+internal fn Looks.note_listing(edit self, as_of: Int, range: KeyRange<K>) {
+  proved require as_of <= @now()
   claim @has_the_same_looks_as(old self)
   claim every other: Int, key: K {
     if @is_open(other) {
-      (@stamp(key) > other) == ((other < id and range.has(key)) or (old self).stamp(key) > other)
+      (@stamp(key) > other) == ((other < as_of and range.has(key)) or (old self).stamp(key) > other)
     }
   }
 
@@ -148,8 +158,8 @@ internal fn Looks.note_page(edit self, id: Int, range: KeyRange<K>) {
     if @was_named_last(key) { (old self).was_named_last(key) }
   }
 
-  if @ranges.first() is some(oldest) and oldest.key < id and edit @news is some(news) {
-    news.note_range(range, id)
+  if @ranges.first() is some(oldest) and oldest.key < as_of and edit @news is some(news) {
+    news.note_range(range, as_of)
   }
 }
 
@@ -175,13 +185,13 @@ pub spec fn Looks.has_set_range(self, was: Looks<K>, id: Int, range: KeyRange<K>
   }
 }
 
-// Whether `note_page` has been given each of these ranges, and nothing else has changed.
-pub spec fn Looks.has_noted_parts(self, was: Looks<K>, id: Int, parts: [KeyRange<K>]) -> Bool {
+// Whether `note_listing` has been given each of these ranges, and nothing else has changed.
+pub spec fn Looks.has_noted_parts(self, was: Looks<K>, as_of: Int, parts: [KeyRange<K>]) -> Bool {
   @has_the_same_looks_as(was)
     and (every key: K { was.was_named_last(key) or not @was_named_last(key) })
     and every other: Int, key: K {
       not @is_open(other)
         or (@stamp(key) > other)
-          == ((other < id and is_in_any(parts, key)) or was.stamp(key) > other)
+          == ((other < as_of and is_in_any(parts, key)) or was.stamp(key) > other)
     }
 }

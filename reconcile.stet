@@ -339,34 +339,7 @@ pub fn WantedMap.report_listing(edit self, range: KeyRange<K>, listing: Map<K, V
   }
 
   check_inside(range, listing)
-  @looks.note_range(range)
-  @sides.set_range_listed(range, true)
-  @set_each_observed(@sides.keys_with_rows(range, key => not listing.has(key)), :absent)
-  spec before = self
-  prove every key: K {
-    if range.has(key) and @sides.has_needless_row(key) { listing.has(key) }
-  }
-
-  for key, value in listing {
-    invariant @wants_the_same_as(old self) and @has_the_same_work_as(old self)
-    invariant every other: K {
-      if listing.get(other) is some(listed) and not _rest.has(other) {
-        identical(@observed(other), :present(listed))
-      } else {
-        identical(@observed(other), before.observed(other))
-      }
-    }
-
-    invariant every other: K {
-      @sides.is_in_listed_range(other) == before.sides.is_in_listed_range(other)
-    }
-
-    invariant every other: K {
-      if @sides.has_needless_row(other) { before.sides.has_needless_row(other) }
-    }
-
-    @set_observed(key, :present(value))
-  }
+  @set_range_listing(@looks.now(), range, listing)
 }
 
 // Withdraws all that was reported about a range, such as when a device has been out of reach. List
@@ -515,9 +488,7 @@ pub fn WantedMap.report_page(edit self, look: Look<K>, range: KeyRange<K>, listi
   @check_open(look)
   covered = key_range.overlap(look.range, range)
   check_inside(covered, listing)
-  @judge_absent_by_rows(look.id, covered, listing)
-  @set_present(look.id, listing)
-  @looks.note_page(look.id, covered)
+  @set_range_listing(look.id, covered, listing)
 }
 
 // Ends a look, whether it succeeded or not. Its pages stand, and it says nothing about other keys.
@@ -578,7 +549,12 @@ pub fn report_folder<V: Equal + Copy + Owned>(
   claim map.has_only_taken_a_listing(old map)
 
   if not folders.is_one_folder(folder, files, subfolders) { fail NotOneFolder {} }
-  map.report_parts(folders.covered_parts(KeyRange {}, folder, subfolders), files)
+  parts = folders.covered_parts(KeyRange {}, folder, subfolders)
+  map.set_folder_listing(map.looks.now(), parts, files)
+
+  // The listing doesn't need an id. But a map refuses a look from another with the same name only
+  // if their ids happen to differ, so removing this would change which of those it refuses.
+  _ = map.looks.take_id()
 }
 
 // Reports all that a look found in one folder, which is given as it is to `report_folder`. Like any

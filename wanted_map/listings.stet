@@ -1,40 +1,37 @@
 // How a listing sets the keys that it covers.
+//
+// `report_listing` and `report_page` come to `set_range_listing`, and the two calls for folders to
+// `set_folder_listing`. Each of those takes three steps:
+// 1. It judges absent the keys that the listing covers and leaves out.
+// 2. It makes the keys in the listing present.
+// 3. It notes the listing as news, for the looks that are older.
+//
+// A listing counts as of a moment, `as_of`, and leaves alone the keys that have newer news. For a
+// page that's its look's id. For a plain listing it's `looks.now()`, and no news is newer.
 
 part of reconcile
 
-// A plain listing counts as the page of a look that has only just been opened.
-fn WantedMap.report_parts(edit self, parts: [KeyRange<K>], listing: Map<K, V>) {
-  proved require every key, _ in listing { key_range.is_in_any(parts, key) }
-  claim every key: K {
-    if listing.get(key) is some(value) {
-      identical(@observed(key), :present(value))
-    } else if key_range.is_in_any(parts, key) {
-      @observed(key) is :absent
-    } else {
-      identical(@observed(key), (old self).observed(key))
-    }
-  }
+// Sets the keys of a listing that covers one range.
+inline fn WantedMap.set_range_listing(
+  edit self,
+  as_of: Int,
+  range: KeyRange<K>,
+  listing: Map<K, V>,
+) {
+  proved require 0 <= as_of <= @looks.now()
 
-  claim every id: Int, key: K {
-    if @looks.is_open(id) {
-      (@looks.stamp(key) > id) == ((old @looks).stamp(key) > id or key_range.is_in_any(parts, key))
-    }
-  }
-
-  claim @has_only_taken_a_listing(old self)
-
-  look_id = @looks.open(KeyRange {})
-  @set_folder_listing(look_id, parts, listing)
-  @looks.close(look_id)
+  @judge_absent_by_rows(as_of, range, listing)
+  @set_present(as_of, listing)
+  @looks.note_listing(as_of, range)
 }
 
 // Sets the keys of a folder's listing, which covers the parts between its subfolders.
-fn WantedMap.set_folder_listing(edit self, look_id: Int, parts: [KeyRange<K>], listing: Map<K, V>) {
-  proved require @looks.is_open(look_id)
+fn WantedMap.set_folder_listing(edit self, as_of: Int, parts: [KeyRange<K>], listing: Map<K, V>) {
+  proved require 0 <= as_of <= @looks.now()
   proved require every key, _ in listing { key_range.is_in_any(parts, key) }
   spec was = old self
   claim every key: K {
-    if not key_range.is_in_any(parts, key) or was.looks.stamp(key) > look_id {
+    if not key_range.is_in_any(parts, key) or was.looks.stamp(key) > as_of {
       identical(@observed(key), was.observed(key))
     } else if listing.get(key) is some(value) {
       identical(@observed(key), :present(value))
@@ -43,33 +40,33 @@ fn WantedMap.set_folder_listing(edit self, look_id: Int, parts: [KeyRange<K>], l
     }
   }
 
-  claim @looks.has_noted_parts(was.looks, look_id, parts)
+  claim @looks.has_noted_parts(was.looks, as_of, parts)
   claim @has_only_taken_a_listing(was)
 
   for at, part in parts {
     invariant @wants_the_same_as(was) and @has_the_same_work_as(was)
     invariant every key: K {
-      @has_judged(was, look_id, listing, key, key_range.is_in_any(parts[..at], key))
+      @has_judged(was, as_of, listing, key, key_range.is_in_any(parts[..at], key))
     }
 
-    @judge_absent_by_lists(look_id, part, listing)
+    @judge_absent_by_lists(as_of, part, listing)
   }
 
-  @set_present(look_id, listing)
+  @set_present(as_of, listing)
   for at, part in parts {
-    invariant @looks.has_noted_parts(was.looks, look_id, parts[..at])
+    invariant @looks.has_noted_parts(was.looks, as_of, parts[..at])
 
-    @looks.note_page(look_id, part)
+    @looks.note_listing(as_of, part)
   }
 }
 
 // Makes the keys in a listing present, unless they have newer news.
-fn WantedMap.set_present(edit self, look_id: Int, listing: Map<K, V>) {
-  proved require @looks.is_open(look_id)
+fn WantedMap.set_present(edit self, as_of: Int, listing: Map<K, V>) {
+  proved require as_of >= 0
   spec was = old self
   claim @wants_the_same_as(was) and @has_the_same_work_as(was)
   claim every key: K {
-    if listing.get(key) is some(value) and was.looks.stamp(key) <= look_id {
+    if listing.get(key) is some(value) and was.looks.stamp(key) <= as_of {
       identical(@observed(key), :present(value))
     } else {
       identical(@observed(key), was.observed(key))
@@ -88,7 +85,7 @@ fn WantedMap.set_present(edit self, look_id: Int, listing: Map<K, V>) {
     invariant @wants_the_same_as(was) and @has_the_same_work_as(was)
     invariant every other: K {
       if listing.get(other) is some(listed)
-          and was.looks.stamp(other) <= look_id
+          and was.looks.stamp(other) <= as_of
           and not _rest.has(other) {
         identical(@observed(other), :present(listed))
       } else {
@@ -96,43 +93,51 @@ fn WantedMap.set_present(edit self, look_id: Int, listing: Map<K, V>) {
       }
     }
 
-    if not @looks.has_newer_news(look_id, key) { @set_observed(key, :present(value)) }
+    if not @looks.has_newer_news(as_of, key) { @set_observed(key, :present(value)) }
   }
 }
 
 // Judges absent the keys in a range that a listing leaves out, unless they have newer news. It goes
 // through the rows in the range, so it visits even the keys that are absent already.
-fn WantedMap.judge_absent_by_rows(edit self, look_id: Int, range: KeyRange<K>, listing: Map<K, V>) {
-  proved require @looks.is_open(look_id)
+fn WantedMap.judge_absent_by_rows(edit self, as_of: Int, range: KeyRange<K>, listing: Map<K, V>) {
+  proved require as_of >= 0
   spec was = old self
   claim @wants_the_same_as(was) and @has_the_same_work_as(was)
-  claim every key: K { @has_judged(was, look_id, listing, key, range.has(key)) }
+  claim every key: K { @has_judged(was, as_of, listing, key, range.has(key)) }
+  claim if as_of == @looks.now() { @has_freed_rows(range, listing) }
 
-  // It can change nothing under newer news of a whole range, so it doesn't visit the keys there.
-  parts = @looks.parts_without_newer_range_news(look_id, range)
+  // No news is newer than a plain listing, so its range needn't be split.
+  if as_of == @looks.now() {
+    @judge_part_by_rows(as_of, range, listing)
+    return
+  }
+
+  // A page can change nothing under newer news of a whole range, so the keys there are skipped.
+  parts = @looks.parts_without_newer_range_news(as_of, range)
   for at, part in parts {
     invariant @wants_the_same_as(was) and @has_the_same_work_as(was)
     invariant every key: K {
-      @has_judged(was, look_id, listing, key, key_range.is_in_any(parts[..at], key))
+      @has_judged(was, as_of, listing, key, key_range.is_in_any(parts[..at], key))
     }
 
-    @judge_part_by_rows(look_id, part, listing)
+    @judge_part_by_rows(as_of, part, listing)
   }
 }
 
 // Makes a range a listed one, and judges absent its keys that a listing leaves out. Its only newer
 // news has to be of single keys, which stay as they are.
-fn WantedMap.judge_part_by_rows(edit self, look_id: Int, range: KeyRange<K>, listing: Map<K, V>) {
-  proved require @looks.is_open(look_id)
+fn WantedMap.judge_part_by_rows(edit self, as_of: Int, range: KeyRange<K>, listing: Map<K, V>) {
+  proved require as_of >= 0
   proved require every key: K {
-    if range.has(key) { @looks.stamp(key) <= look_id or @looks.was_named_last(key) }
+    if range.has(key) { @looks.stamp(key) <= as_of or @looks.was_named_last(key) }
   }
 
   spec was = old self
   claim @wants_the_same_as(was) and @has_the_same_work_as(was)
-  claim every key: K { @has_judged(was, look_id, listing, key, range.has(key)) }
+  claim every key: K { @has_judged(was, as_of, listing, key, range.has(key)) }
+  claim if as_of == @looks.now() { @has_freed_rows(range, listing) }
 
-  named = @looks.keys_named_after(look_id, range)
+  named = @looks.keys_named_after(as_of, range)
   forgotten = named.filter(key => @observed(key) is :unknown)
   @sides.set_range_listed(range, true)
 
@@ -140,11 +145,7 @@ fn WantedMap.judge_part_by_rows(edit self, look_id: Int, range: KeyRange<K>, lis
   // and one that is known to be absent no longer does.
   @set_each_observed(forgotten, :unknown)
   absent = @sides.keys_with_rows(range, key => {
-    if @looks.has_newer_news(look_id, key) {
-      @observed(key) is :absent
-    } else {
-      not listing.has(key)
-    }
+    if @looks.has_newer_news(as_of, key) { @observed(key) is :absent } else { not listing.has(key) }
   })
 
   @set_each_observed(absent, :absent)
@@ -156,32 +157,27 @@ fn WantedMap.judge_part_by_rows(edit self, look_id: Int, range: KeyRange<K>, lis
 // This second way is only here for speed. A small folder can cover any number of missing keys, in a
 // subfolder that is gone or is yet to be made. A range's listing doesn't use it, since it takes a
 // search of five lists where the rows take one.
-fn WantedMap.judge_absent_by_lists(
-  edit self,
-  look_id: Int,
-  range: KeyRange<K>,
-  listing: Map<K, V>,
-) {
-  proved require @looks.is_open(look_id)
+fn WantedMap.judge_absent_by_lists(edit self, as_of: Int, range: KeyRange<K>, listing: Map<K, V>) {
+  proved require as_of >= 0
   spec was = old self
   claim @wants_the_same_as(was) and @has_the_same_work_as(was)
-  claim every key: K { @has_judged(was, look_id, listing, key, range.has(key)) }
+  claim every key: K { @has_judged(was, as_of, listing, key, range.has(key)) }
 
   // Only where nothing was listed yet can a key without a row become absent.
   parts = @sides.parts_outside_listed_ranges(range)
   for at, part in parts {
     invariant @wants_the_same_as(was) and @has_the_same_work_as(was)
     invariant every key: K {
-      @has_judged(was, look_id, listing, key, key_range.is_in_any(parts[..at], key))
+      @has_judged(was, as_of, listing, key, key_range.is_in_any(parts[..at], key))
     }
 
-    @judge_absent_by_rows(look_id, part, listing)
+    @judge_absent_by_rows(as_of, part, listing)
   }
 
   gone = @keys_that_may_exist(
     range,
-    key => not listing.has(key) and not @looks.has_newer_news(look_id, key),
-    key => @looks.end_of_newer_range_news(look_id, key),
+    key => not listing.has(key) and not @looks.has_newer_news(as_of, key),
+    key => @looks.end_of_newer_range_news(as_of, key),
   )
 
   @set_each_observed(gone, :absent)
@@ -215,16 +211,16 @@ fn WantedMap.keys_that_may_exist(
 
 // The claims above are written in these terms.
 
-// Whether a key is as a page has to leave it, before the keys that it lists are set.
+// Whether a key is as a listing's first step has to leave it.
 spec fn WantedMap.has_judged(
   self,
   was: WantedMap<K, V>,
-  look_id: Int,
+  as_of: Int,
   listing: Map<K, V>,
   key: K,
-  is_on_page: Bool,
+  is_covered: Bool,
 ) -> Bool {
-  is_set = is_on_page and was.looks.stamp(key) <= look_id
+  is_set = is_covered and was.looks.stamp(key) <= as_of
   is_observed_right = if is_set {
     @sides.is_in_listed_range(key) and (listing.has(key) or @observed(key) is :absent)
   } else {
@@ -232,9 +228,16 @@ spec fn WantedMap.has_judged(
   }
 
   is_range_right = @sides.is_in_listed_range(key) == was.sides.is_in_listed_range(key)
-    or (@sides.is_in_listed_range(key) and is_on_page and (is_set or was.looks.was_named_last(key)))
+    or (@sides.is_in_listed_range(key) and is_covered and (is_set or was.looks.was_named_last(key)))
   is_row_right = was.sides.has_needless_row(key)
     or not @sides.has_needless_row(key)
-    or (listing.has(key) and was.looks.stamp(key) <= look_id)
+    or (listing.has(key) and was.looks.stamp(key) <= as_of)
   is_observed_right and is_range_right and is_row_right
+}
+
+// Whether the only needless rows in a range are those of keys that a listing will make present.
+spec fn WantedMap.has_freed_rows(self, range: KeyRange<K>, listing: Map<K, V>) -> Bool {
+  every key: K {
+    listing.has(key) or not (range.has(key) and @sides.has_needless_row(key))
+  }
 }

@@ -80,7 +80,7 @@ pub fn Looks.keys_named_after(self, as_of: Int, range: KeyRange<K>) -> List<K> {
     if range.has(key) and @was_named_last(key) and @stamp(key) > max(as_of, 0) { result.has(key) }
   }
 
-  if @news is some(news) and as_of < @now() { news.keys_named_after(as_of, range) } else { [] }
+  if @news is some(news) { news.keys_named_after(as_of, range) } else { [] }
 }
 
 // Returns the parts of a range in which no news of a whole range is newer than a moment.

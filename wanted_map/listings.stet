@@ -106,9 +106,10 @@ fn WantedMap.judge_absent_by_rows(edit self, as_of: Int, range: KeyRange<K>, lis
   claim every key: K { @has_judged(was, as_of, listing, key, range.has(key)) }
   claim if as_of == @looks.now() { @has_freed_rows(range, listing) }
 
-  // No news is newer than a plain listing, so its range needn't be split.
+  // No news is newer than a plain listing. The code below would do, but is slower on a small one.
   if as_of == @looks.now() {
-    @judge_part_by_rows(as_of, range, listing)
+    @sides.set_range_listed(range, true)
+    @set_each_observed(@sides.keys_with_rows(range, key => not listing.has(key)), :absent)
     return
   }
 
@@ -135,7 +136,6 @@ fn WantedMap.judge_part_by_rows(edit self, as_of: Int, range: KeyRange<K>, listi
   spec was = old self
   claim @wants_the_same_as(was) and @has_the_same_work_as(was)
   claim every key: K { @has_judged(was, as_of, listing, key, range.has(key)) }
-  claim if as_of == @looks.now() { @has_freed_rows(range, listing) }
 
   named = @looks.keys_named_after(as_of, range)
   forgotten = named.filter(key => @observed(key) is :unknown)
@@ -154,9 +154,9 @@ fn WantedMap.judge_part_by_rows(edit self, as_of: Int, range: KeyRange<K>, listi
 // Judges absent the keys in a range that a listing leaves out, unless they have newer news. Where
 // the range was listed before, it goes through the status lists, and so never visits a missing key.
 //
-// This second way is only here for speed. A small folder can cover any number of missing keys, in a
-// subfolder that is gone or is yet to be made. A range's listing doesn't use it, since it takes a
-// search of five lists where the rows take one.
+// Both ways stay for speed. A small folder needs this one, since it can cover any number of missing
+// keys, in a subfolder that is gone or is yet to be made. But a range's first listing would go
+// through its keys twice here, which takes a small one about a third longer.
 fn WantedMap.judge_absent_by_lists(edit self, as_of: Int, range: KeyRange<K>, listing: Map<K, V>) {
   proved require as_of >= 0
   spec was = old self

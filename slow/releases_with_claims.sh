@@ -5,6 +5,13 @@ set -eu
 
 . test/support/caller.sh
 
+# Releases src/main.stet, which then has to print this.
+release_and_expect() {
+  stet release > report 2>&1 || { cat src/main.stet report; exit 1; }
+  out/main > printed
+  echo "$1" | diff - printed
+}
+
 # Takes the type of key, the type of value, a key and a value.
 expect_release_with() {
   cat > src/main.stet <<END
@@ -34,9 +41,7 @@ fn main() {
   Console.print("{sizes}, done: {map.is_done()}")
 }
 END
-  stet release > report 2>&1 || { cat src/main.stet report; exit 1; }
-  out/main > printed
-  echo "[1, 1, 0, 0], done: false" | diff - printed
+  release_and_expect "[1, 1, 0, 0], done: false"
   echo "Released with <$1, $2>."
 }
 
@@ -47,3 +52,26 @@ expect_release_with Text Int '"a"' 1
 expect_release_with 'List<Text>' Int '["d", "a"]' 1
 expect_release_with 'List<Int>' Int '[1, 2]' 1
 expect_release_with Route Int 'Route { steps: ["d", "a"] }' 1
+
+# Only a claim that rests on the calls for folders has theirs proved again.
+cat > src/main.stet <<END
+import local/reconcile { KeyRange, WantedMap, report_folder, report_folder_page }
+
+fn walk(edit map: WantedMap<Text, Int>) {
+  claim if succeeds { map.observed("a") is :absent }
+
+  map.want("a", 1)
+  look = map.open_look(KeyRange {})
+  report_folder_page(edit map, look, "", Map(), [])
+  map.close_look(look)
+  report_folder(edit map, "", Map(), [])
+}
+
+fn main() {
+  var map = WantedMap<Text, Int>.new()
+  walk(edit map)
+  Console.print("{map.count(:missing)} missing")
+}
+END
+release_and_expect "1 missing"
+echo "Released with folders."

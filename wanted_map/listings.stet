@@ -174,39 +174,54 @@ fn WantedMap.judge_absent_by_lists(edit self, as_of: Int, range: KeyRange<K>, li
     @judge_absent_by_rows(as_of, part, listing)
   }
 
-  gone = @keys_that_may_exist(
-    range,
-    key => not listing.has(key) and not @looks.has_newer_news(as_of, key),
-    key => @looks.end_of_newer_range_news(as_of, key),
-  )
-
-  @set_each_observed(gone, :absent)
+  @set_each_observed(@keys_that_are_gone(as_of, range, listing), :absent)
 }
 
-// Returns the keys in a range that have a row, aren't known to be absent, and pass a test.
-// Given a key, `skip_to` returns the end of a stretch after it in which none passes.
-fn WantedMap.keys_that_may_exist(
+// Returns the keys with rows in a range that a listing has to judge absent, and that aren't yet.
+fn WantedMap.keys_that_are_gone(
   self,
+  as_of: Int,
   range: KeyRange<K>,
-  matches: fn(K) -> Bool,
-  skip_to: fn(K) -> Bound<K>,
+  listing: Map<K, V>,
 ) -> List<K> {
-  proved require every from: K, key: K {
-    if key_range.is_in_stretch(key, from, skip_to(from)) { not matches(key) }
-  }
-
-  claim every key in result { range.has(key) and matches(key) }
+  proved require as_of >= 0
+  claim every key in result { @is_left_out(as_of, range, listing, key) }
   claim every key: K {
-    if range.has(key) and @has_row(key) and @observed(key) is not :absent and matches(key) {
+    if @is_left_out(as_of, range, listing, key)
+        and @has_row(key)
+        and @observed(key) is not :absent {
       result.has(key)
     }
   }
 
-  @lists.list(:unknown).search_with_skips(range, matches, skip_to)
-    + @lists.list(:surplus).search_with_skips(range, matches, skip_to)
-    + @lists.list(:different).search_with_skips(range, matches, skip_to)
-    + @lists.list(:settled).search_with_skips(range, matches, skip_to)
-    + @sides.forgotten.search_with_skips(range, matches, skip_to)
+  @keys_left_out(@lists.list(:unknown), as_of, range, listing)
+    + @keys_left_out(@lists.list(:surplus), as_of, range, listing)
+    + @keys_left_out(@lists.list(:different), as_of, range, listing)
+    + @keys_left_out(@lists.list(:settled), as_of, range, listing)
+    + @keys_left_out(@sides.forgotten, as_of, range, listing)
+}
+
+// Returns a list's keys that a listing of a range leaves out, and that have no newer news. It skips
+// those under newer news of a whole range. Its claims name no closure, since a caller's release
+// can't prove `judge_absent_by_lists` from claims that do.
+fn WantedMap.keys_left_out(
+  self,
+  list: KeyList<K>,
+  as_of: Int,
+  range: KeyRange<K>,
+  listing: Map<K, V>,
+) -> List<K> {
+  proved require as_of >= 0
+  claim every key in result { @is_left_out(as_of, range, listing, key) }
+  claim every key: K {
+    if @is_left_out(as_of, range, listing, key) and list.has(key) { result.has(key) }
+  }
+
+  list.search_with_skips(
+    range,
+    key => not listing.has(key) and not @looks.has_newer_news(as_of, key),
+    key => @looks.end_of_newer_range_news(as_of, key),
+  )
 }
 
 // The claims above are written in these terms.
@@ -240,4 +255,15 @@ spec fn WantedMap.has_freed_rows(self, range: KeyRange<K>, listing: Map<K, V>) -
   every key: K {
     listing.has(key) or not (range.has(key) and @sides.has_needless_row(key))
   }
+}
+
+// Whether a listing of a range leaves out a key of that range which has no newer news.
+spec fn WantedMap.is_left_out(
+  self,
+  as_of: Int,
+  range: KeyRange<K>,
+  listing: Map<K, V>,
+  key: K,
+) -> Bool {
+  range.has(key) and not listing.has(key) and @looks.stamp(key) <= as_of
 }
